@@ -1,0 +1,25 @@
+# Notes
+
+## Open questions about the spec
+
+- **Are the protected race plans alternatives?** Taken as yes: the car races one of them, so two
+  plans may count on the same set. Within a plan, each stint has a set of its own.
+- **May a qualifying run break a protected plan?** The spec only says that an optional practice run
+  can't. Taken as no, so runs of every session are treated alike, and only their ranks differ.
+- **What is a run that isn't optional?** Taken as one marked `required`. If it can't be fitted
+  beside the protected plans and the hand-backs, there's no allocation, and the error says why.
+- **What are suitable tires?** Taken as the requested compound, no more worn at the start than the
+  request allows, and able to finish within the lap limit and 100% wear.
+- **Is there one race?** Taken as yes, after every session and hand-back. A sprint can be entered as
+  a session with a required run.
+
+## Rules that must always hold
+
+1. A set that we've handed back never runs again, in a session or in the race.
+2. Each hand-back has exactly the required number of sets, of the compounds that it takes.
+3. No set goes over its lap limit or wears past 100%, whichever race plan we use.
+4. Every protected race plan has a suitable set for each stint. A run that would take that away is
+   refused.
+5. A run that goes ahead gets the tires that it asked for, and a required run is never dropped.
+6. A run is dropped only if it can't fit beside what outranks it, or else the report says that the
+   search gave up.
