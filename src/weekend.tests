@@ -1,0 +1,92 @@
+import json
+
+const sample = """
+  \{
+    "compounds": [
+      \{"name": "soft", "lap_limit": 20, "wear_per_lap": 4},
+      \{"name": "hard", "lap_limit": 40, "wear_per_lap": 1.5}
+    ],
+    "sets": [
+      \{"name": "S1", "compound": "soft", "laps_done": 3},
+      \{"name": "H1", "compound": "hard", "lap_limit": 30, "laps_done": 2, "wear": 9}
+    ],
+    "sessions": [
+      \{"name": "FP1", "hand_backs": [\{"count": 1}], "runs": [
+        \{"name": "push", "rank": 2, "compound": "soft", "laps": 2, "wear_per_lap": 7, "new": true}
+      ]},
+      \{"name": "FP2", "hand_backs": [\{"count": 0, "compounds": ["hard"]}], "runs": [
+        \{"name": "long", "rank": 1, "required": true, "compound": "hard", "laps": 5,
+         "max_start_wear": 12.5}
+      ]}
+    ],
+    "race_plans": [\{"name": "A", "protected": true, "stints": [\{"compound": "hard", "laps": 10}]}]
+  }
+  """
+
+fn sample_with(before: Str, after: Str) -> Weekend {
+  Weekend.of(Request.from_json(sample.replace(before, after)))
+}
+
+test "defaults come from the compound, and what's given overrides them" {
+  expect Weekend.of(Request.from_json(sample)) == Weekend {
+    compounds: ["soft", "hard"],
+    sets: [
+      TireSet { name: "S1", compound: 0, lap_limit: 20, laps_done: 3, wear: 12 },
+      TireSet { name: "H1", compound: 1, lap_limit: 30, laps_done: 2, wear: 9 },
+    ],
+    sessions: ["FP1", "FP2"],
+    runs: [
+      Run {
+        name: "push",
+        session: 0,
+        rank: 2,
+        is_required: false,
+        need: Need { compound: 0, max_start_wear: 0, laps: 2, wear: 14 },
+      },
+      Run {
+        name: "long",
+        session: 1,
+        rank: 1,
+        is_required: true,
+        need: Need { compound: 1, max_start_wear: 12.5, laps: 5, wear: 7.5 },
+      },
+    ],
+    hand_backs: [
+      HandBack { after_session: 0, count: 1, compounds: [0, 1] },
+      HandBack { after_session: 1, count: 0, compounds: [1] },
+    ],
+    plans: [
+      RacePlan {
+        name: "A",
+        is_protected: true,
+        stints: [Need { compound: 1, max_start_wear: 100, laps: 10, wear: 15 }],
+      },
+    ],
+  }
+}
+
+test "a request that contradicts itself is refused" {
+  expect sample_with("H1", "S1") fails Invalid.repeated_name("set", "S1")
+  expect sample_with("FP2", "FP1") fails Invalid.repeated_name("session", "FP1")
+  expect sample_with("hard", "soft") fails Invalid.repeated_name("compound", "soft")
+  expect sample_with(`["hard"]`, `["wet"]`) fails Invalid.unknown_compound("wet")
+  expect sample_with(`"laps_done": 3`, `"laps_done": 21`) fails Invalid.already_over_limit("S1")
+  expect sample_with(`"wear_per_lap": 4`, `"wear_per_lap": 34`) fails Invalid.already_over_limit(
+    "S1"
+  )
+  expect sample_with(`"wear": 9`, `"wear": 0`) fails Invalid.laps_without_wear("H1")
+  expect sample_with(`{"compound": "hard", "laps": 10}`, "") fails Invalid.no_stints("A")
+}
+
+test "a value out of range, or a misspelled field, is refused with its place" {
+  expect sample_with(`"laps": 5`, `"laps": 0`) fails json.Error {
+    path: "sessions[1].runs[0].laps",
+    ..,
+  }
+
+  expect sample_with("1.5", "0") fails json.Error { path: "compounds[1].wear_per_lap", .. }
+  expect sample_with("1.5", "1.5001") fails json.Error { path: "compounds[1].wear_per_lap", .. }
+  expect sample_with("S1", `S\n1`) fails json.Error { path: "sets[0].name", .. }
+  expect sample_with("max_start_wear", "max_wear") fails json.Error { .. }
+  expect sample_with(`"protected": true,`, "") fails json.Error { .. }
+}
