@@ -14,6 +14,7 @@ pub data Weekend {
 }
 
 pub data TireSet { name: Text, compound: Size, lap_limit: Laps, laps_done: LapsDone, wear: Wear }
+  where laps_done <= lap_limit
 
 // What a run or a stint asks of a set, and the laps and wear that it adds.
 pub data Need { compound: Size, max_start_wear: Wear, laps: Laps, wear: AddedWear }

@@ -1,0 +1,48 @@
+// Short ways to write requests in tests.
+import ./request {
+  Compound, HandBack, Laps, RacePlan, Rank, Request, Run, Session, SetCount, Stint, TireSet,
+}
+
+// Each set's name starts with S for soft or H for hard.
+pub fn sample_request(
+  sets: Str,
+  take sessions: List<Session>,
+  take race_plans: List<RacePlan> = [],
+) -> Request {
+  Request {
+    compounds: [
+      Compound { name: "soft", lap_limit: 20, wear_per_lap: 4 },
+      Compound { name: "hard", lap_limit: 40, wear_per_lap: 2 },
+    ],
+    sets: sets.words()
+      .map(name => TireSet { name, compound: if name.starts_with("S") { "soft" } else { "hard" } }),
+    sessions,
+    race_plans,
+  }
+}
+
+pub fn session(name: Str, take runs: List<Run>, hand_back: SetCount = 0) -> Session {
+  Session {
+    name,
+    runs,
+    hand_backs: if hand_back > 0 { [HandBack { count: hand_back }] } else { [] },
+  }
+}
+
+pub fn soft_run(
+  name: Str,
+  rank: Rank,
+  laps: Laps,
+  new: Bool = false,
+  required: Bool = false,
+) -> Run {
+  Run { name, rank, required, compound: "soft", laps, new }
+}
+
+pub fn stint(compound: Str, laps: Laps, new: Bool = false) -> Stint {
+  Stint { compound, laps, new }
+}
+
+pub fn race_plan(name: Str, take stints: List<Stint>, protected: Bool = true) -> RacePlan {
+  RacePlan { name, protected, stints }
+}
