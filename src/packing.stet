@@ -1,0 +1,227 @@
+// Packs the runs, stints and hand-backs of one compound onto that compound's sets. This is bin
+// packing, so it takes a backtracking search.
+import ./allocation { Condition, can_do }
+import ./weekend { Need, TireSet }
+
+// Something that takes a set. A time is a count of the weekend's runs that come before it.
+pub type Job =
+  | run(time: Size, need: Need)
+  | stint(plan: Size, stint: Size, need: Need)
+  | hand_back(time: Size)
+
+// The jobs on one set, with its runs first and in the order that they're driven.
+pub type Load = List<Job>
+
+pub data GaveUp {}
+
+// How many more dead ends a search may meet before it gives up.
+pub data Budget { dead_ends: Size }
+
+pub fn Budget.spend(edit self) {
+  if @dead_ends == 0 { fail GaveUp {} }
+  @dead_ends -= 1
+}
+
+// Returns each set's load, or none if the jobs can't all be done.
+pub fn pack(sets: [TireSet], jobs: [Job], edit budget: Budget) -> List<Load>? {
+  var search = Search {
+    sets,
+    jobs: jobs.sorted_by(job => job.ease()),
+    loads: List.filled(sets.size, []),
+    is_placed: List.filled(jobs.size, false),
+    is_open: List.filled(jobs.size, List.filled(sets.size, true)),
+    open_counts: List.filled(jobs.size, sets.size),
+    failures: List.filled(jobs.size, 1),
+    closed: [],
+  }
+
+  for set in 0..sets.size { search.close_misfits(set) }
+  if search.place_the_rest(edit budget) { search.loads } else { none }
+}
+
+// Orders jobs from the hardest to place to the easiest.
+fn Job.ease(self) -> (Int, Int, Int) {
+  match self {
+    :stint(_, _, need) => (0, need.max_start_wear.units, -need.wear.units)
+    :hand_back(time) => (1, time, 0)
+    :run(_, need) => (2, need.max_start_wear.units, -need.wear.units)
+  }
+}
+
+fn Job.place_in_load(self) -> Int {
+  if self is :run(time, _) { time } else { Int.max_value() }
+}
+
+// Tests whether two jobs need different sets, however little they wear them.
+fn clash(a: Job, b: Job) -> Bool {
+  match (a, b) {
+    (:hand_back(due), :run(time, _)) | (:run(time, _), :hand_back(due)) => time >= due
+    (:hand_back(_), _) | (_, :hand_back(_)) => true
+    (:stint(plan, _, _), :stint(other_plan, _, _)) => plan == other_plan
+    else => false
+  }
+}
+
+// Tests whether two jobs could trade sets in any packing.
+fn are_alike(a: Job, b: Job) -> Bool {
+  match (a, b) {
+    (:stint(plan, _, need), :stint(other_plan, _, other_need)) =>
+      plan == other_plan and need == other_need
+    else => a == b
+  }
+}
+
+// Only one plan is raced, so a stint leaves the set as it was for the stints of other plans.
+fn can_carry(set: TireSet, load: [Job]) -> Bool {
+  var condition = Condition.on_arrival(set)
+  for job in load {
+    match job {
+      :run(_, need) => {
+        if not can_do(set, condition, need) { return false }
+        condition = condition.after(need)
+      }
+      :stint(_, _, need) => if not can_do(set, condition, need) { return false }
+      :hand_back(_) => {}
+    }
+  }
+
+  true
+}
+
+type Search {
+  sets: [TireSet],
+  jobs: List<Job>,
+  loads: List<Load>,
+  is_placed: List<Bool>,
+  is_open: List<List<Bool>>,  // By job and then by set, whether the job may still go there.
+  open_counts: List<Int>,
+  failures: List<Int>,  // One more than the number of times that each job has run out of sets.
+  closed: List<(Size, Size)>,  // The jobs and sets that were closed, in order, for backtracking.
+}
+
+// Returns false, with the loads as they were, if the jobs that are left can't all be placed. The
+// caller then reopens what was closed on the way.
+fn Search.place_the_rest(edit self, edit budget: Budget) -> Bool {
+  job = @most_urgent_job() else return true
+  if @open_counts[job] == 0 {
+    @failures[job] += 1
+    return false
+  }
+
+  for set in @sets_to_try(job) {
+    if not @is_open[job][set] { continue }
+    mark = @closed.size
+    slot = @add_to_load(job, set)
+    @is_placed[job] = true
+    @close_misfits(set)
+    if @place_the_rest(edit budget) { return true }
+
+    budget.spend()
+    @reopen(mark)
+    @is_placed[job] = false
+    _ = @loads[set].remove(slot)
+    @close_alike(job, set)
+  }
+
+  false
+}
+
+// Favors the jobs that have few sets left, and those that have often run out of them.
+fn Search.most_urgent_job(self) -> Size? {
+  var best: Size? = none
+  for job in 0..@jobs.size {
+    if @is_placed[job] { continue }
+    if best is not some(rival)
+        or @open_counts[job] * @failures[rival] < @open_counts[rival] * @failures[job] {
+      best = job
+    }
+  }
+
+  best
+}
+
+// Puts the fullest sets first, which leaves the others whole.
+fn Search.sets_to_try(self, job: Size) -> List<Size> {
+  var sets = List<Size>()
+  for set, is_open in @is_open[job] {
+    if is_open { sets.push(set) }
+  }
+
+  sets.sort_by(set => -@committed(set).wear.units)
+  sets
+}
+
+// Returns the most laps and wear that the set can end with, given its load so far.
+fn Search.committed(self, set: Size) -> Condition {
+  var before_race = Condition.on_arrival(@sets[set]), most = before_race
+  for job in @loads[set] {
+    match job {
+      :run(_, need) => {
+        before_race = before_race.after(need)
+        most = before_race
+      }
+      :stint(_, _, need) => {
+        end = before_race.after(need)
+        most = Condition { laps: max(most.laps, end.laps), wear: max(most.wear, end.wear) }
+      }
+      :hand_back(_) => {}
+    }
+  }
+
+  most
+}
+
+// Returns the job's position in the set's load.
+fn Search.add_to_load(edit self, job: Size, set: Size) -> Size {
+  added = @jobs[job]
+  slot = @loads[set].partition_point(other => other.place_in_load() <= added.place_in_load())
+  @loads[set].insert(slot, added)
+  slot
+}
+
+fn Search.fits(edit self, job: Size, set: Size) -> Bool {
+  if @loads[set].any(other => clash(@jobs[job], other)) { return false }
+  slot = @add_to_load(job, set)
+  fits = can_carry(@sets[set], @loads[set])
+  _ = @loads[set].remove(slot)
+  fits
+}
+
+fn Search.close_misfits(edit self, set: Size) {
+  for job in 0..@jobs.size {
+    if not @is_placed[job] and @is_open[job][set] and not @fits(job, set) { @close(job, set) }
+  }
+}
+
+// Once a job has led nowhere on a set, so would a job like it, on any set like that one.
+fn Search.close_alike(edit self, failed_job: Size, failed_set: Size) {
+  for set in 0..@sets.size {
+    if not @sets_are_alike(set, failed_set) { continue }
+    for job in 0..@jobs.size {
+      if not @is_placed[job] and @is_open[job][set] and are_alike(@jobs[job], @jobs[failed_job]) {
+        @close(job, set)
+      }
+    }
+  }
+}
+
+fn Search.sets_are_alike(self, a: Size, b: Size) -> Bool {
+  @loads[a] == @loads[b]
+    and @sets[a].lap_limit == @sets[b].lap_limit
+    and Condition.on_arrival(@sets[a]) == Condition.on_arrival(@sets[b])
+}
+
+fn Search.close(edit self, job: Size, set: Size) {
+  @is_open[job][set] = false
+  @open_counts[job] -= 1
+  @closed.push((job, set))
+}
+
+fn Search.reopen(edit self, mark: Size) {
+  for (job, set) in @closed[mark..] {
+    @is_open[job][set] = true
+    @open_counts[job] += 1
+  }
+
+  @closed.truncate(mark)
+}
