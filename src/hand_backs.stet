@@ -1,0 +1,69 @@
+// Picks the sets to hand back, once the runs and the race plans have theirs.
+import ./request { Percent }
+import ./fitting { Fit }
+import ./weekend { Weekend }
+
+// A set that no race plan counts on.
+type Spare { id: Size, compound: Size, wear: Percent, last_session: Size = 0 }
+
+// Returns each set's hand-back, or none for a set that's kept. The most worn sets go.
+pub fn pick(weekend: Weekend, fit: Fit) -> List<Size?> {
+  var picking = Picking { weekend, taken: List.filled(weekend.hand_backs.size, []) }
+  for spare in spares(weekend, fit).sorted_by(spare => -spare.wear.units) {
+    var is_visited = List.filled(weekend.hand_backs.size, false)
+    _ = picking.find_place(spare, edit is_visited)
+  }
+
+  var handed_back_at = List<Size?>.filled(weekend.sets.size, none)
+  for at, taken in picking.taken {
+    for spare in taken { handed_back_at[spare.id] = at }
+  }
+
+  handed_back_at
+}
+
+fn spares(weekend: Weekend, fit: Fit) -> List<Spare> {
+  var sets = List<Spare>()
+  for id, set in weekend.sets {
+    sets.push(Spare { id, compound: set.compound, wear: set.wear })
+  }
+
+  for at, run in weekend.runs {
+    id = fit.run_sets[at] else continue
+    sets[id].wear += run.need.wear
+    sets[id].last_session = run.session
+  }
+
+  sets.filter(set => not fit.stint_sets.any(plan => plan is some(ids) and ids.has(set.id)))
+}
+
+type Picking { weekend: read Weekend, taken: List<List<Spare>> }
+
+fn Picking.can_take(self, at: Size, spare: Spare) -> Bool {
+  due = @weekend.hand_backs[at]
+  spare.last_session <= due.after_session and due.compounds.has(spare.compound)
+}
+
+// Puts the set in the earliest hand-back that has room, or else makes room by moving sets that were
+// picked before. None of those is put out, so this finds a maximum matching.
+fn Picking.find_place(edit self, spare: Spare, edit is_visited: List<Bool>) -> Bool {
+  for at, due in @weekend.hand_backs {
+    if @can_take(at, spare) and @taken[at].size < due.count {
+      @taken[at].push(spare)
+      return true
+    }
+  }
+
+  for at in 0..@taken.size {
+    if is_visited[at] or not @can_take(at, spare) { continue }
+    is_visited[at] = true
+    for slot in 0..@taken[at].size {
+      if @find_place(@taken[at][slot], edit is_visited) {
+        @taken[at][slot] = spare
+        return true
+      }
+    }
+  }
+
+  false
+}
