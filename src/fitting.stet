@@ -15,6 +15,16 @@ pub fn Demands.nothing(weekend: Weekend) -> Demands {
   }
 }
 
+pub fn Demands.with_run(take self, run: Size, need: Need) -> Demands {
+  @runs[run] = need
+  self
+}
+
+pub fn Demands.with_plan(take self, plan: Size, take stints: List<Need>) -> Demands {
+  @plans[plan] = stints
+  self
+}
+
 // Sets for the demands, which leave enough others for the hand-backs.
 pub data Fit { run_sets: List<Size?>, stint_sets: List<List<Size>?> }
 

@@ -1,0 +1,159 @@
+// Settles who gets tires, in order of priority. Each decision stands, but the sets that meet it are
+// chosen afresh for each later one, so an early choice of set never costs a run.
+import ./allocation { Allocation, Assignment, Condition, can_do }
+import ./fitting { Demands, Fit, Fitter }
+import ./hand_backs
+import ./weekend { Weekend }
+
+// Why a run got no tires.
+pub type Refusal =
+  | no_suitable_set
+  | would_break_plan(plan: Text)
+  | would_break_hand_back
+  | outranked
+  | search_gave_up
+
+pub Refusal is Shown {
+  fn text(self) -> Text {
+    match self {
+      :no_suitable_set => "no set could do it, even with nothing else to run"
+      :would_break_plan(plan) => "it would leave race plan \"{plan}\" without suitable tires"
+      :would_break_hand_back => "it would leave too few sets to hand back"
+      :outranked => "the sets that could do it go to runs that outrank it"
+      :search_gave_up => "the search gave up before it found a way to fit it"
+    }
+  }
+}
+
+// Why a weekend has no allocation.
+pub type Impossible =
+  | hand_backs
+  | protected_plan(name: Text)
+  | required_run(session: Text, name: Text, reason: Refusal)
+
+pub Impossible is Shown {
+  fn text(self) -> Text {
+    match self {
+      :hand_backs => "there aren't enough sets for the hand-backs"
+      :protected_plan(name) => "race plan \"{name}\" can't have suitable tires, given the hand-backs and any protected plans before it"
+      :required_run(session, name, reason) =>
+        "required run \"{name}\" of {session} can't go ahead: {reason}"
+    }
+  }
+}
+
+// The search reached `max_dead_ends` on something that can't be dropped, which may still be
+// possible.
+pub data Undecided {}
+
+pub Undecided is Shown {
+  fn text(self) -> Text {
+    "the search gave up on the hand-backs, a protected plan or a required run"
+  }
+}
+
+pub data Outcome {
+  allocation: Allocation,
+  refusals: List<Refusal?>,  // For each run.
+  is_exhaustive: Bool,       // False if the search gave up on any question.
+}
+
+pub fn allocate(weekend: Weekend, max_dead_ends: Size) -> Outcome {
+  var planner = Planner.new(weekend, max_dead_ends)
+  planner.protect_plans()
+  refusals = planner.admit_runs()
+
+  assignment = Assignment {
+    run_sets: planner.fit.run_sets,
+    stint_sets: planner.fit.stint_sets,
+    handed_back_at: hand_backs.pick(weekend, planner.fit),
+  }
+
+  allocation = Allocation.of(weekend, assignment) else panic("the search's answer breaks a rule")
+  Outcome { allocation, refusals, is_exhaustive: not planner.fitter.has_given_up }
+}
+
+// `granted` is what has been decided so far, and `fit` is one way to meet it.
+type Planner { weekend: read Weekend, fitter: Fitter, granted: Demands, fit: Fit }
+
+fn Planner.new(weekend: Weekend, max_dead_ends: Size) -> Planner {
+  var fitter = Fitter.new(weekend, max_dead_ends)
+  granted = Demands.nothing(weekend)
+  match fitter.fit(granted) {
+    :fits(fit) => Planner { weekend, fitter, granted, fit }
+    :impossible => fail Impossible.hand_backs
+    :gave_up => fail Undecided {}
+  }
+}
+
+type Verdict = granted | impossible | gave_up
+
+// Makes these the granted demands, if they fit.
+fn Planner.ask(edit self, demands: Demands) -> Verdict {
+  match @fitter.fit(demands) {
+    :fits(fit) => {
+      @granted = demands
+      @fit = fit
+      :granted
+    }
+    :impossible => :impossible
+    :gave_up => :gave_up
+  }
+}
+
+fn Planner.protect_plans(edit self) {
+  for at, plan in @weekend.plans {
+    if not plan.is_protected { continue }
+    match @ask(@granted.with_plan(at, plan.stints)) {
+      :granted => {}
+      :impossible => fail Impossible.protected_plan(plan.name)
+      :gave_up => fail Undecided {}
+    }
+  }
+}
+
+// Required runs come first, and then it goes by rank. Of two equal runs, the earlier wins.
+fn runs_by_priority(weekend: Weekend) -> List<Size> {
+  runs: List<Size> = List.filled_by(weekend.runs.size, at => at)
+  runs.sorted_by(at => (not weekend.runs[at].is_required, weekend.runs[at].rank))
+}
+
+fn Planner.admit_runs(edit self) -> List<Refusal?> {
+  var refusals = List<Refusal?>.filled(@weekend.runs.size, none)
+  for at in runs_by_priority(@weekend) {
+    run = @weekend.runs[at]
+    refusal: Refusal = match @ask(@granted.with_run(at, run.need)) {
+      :granted => continue
+      :impossible => @explain_refusal(at)
+      :gave_up => :search_gave_up
+    }
+
+    if run.is_required {
+      if refusal is :search_gave_up { fail Undecided {} }
+      fail Impossible.required_run(@weekend.sessions[run.session], run.name, refusal)
+    }
+
+    refusals[at] = refusal
+  }
+
+  refusals
+}
+
+// Lifts the protected plans, last first, and then the hand-backs, and blames the one whose going
+// lets the run fit.
+fn Planner.explain_refusal(edit self, run: Size) -> Refusal {
+  need = @weekend.runs[run].need
+  if not @weekend.sets.any(set => can_do(set, Condition.on_arrival(set), need)) {
+    return :no_suitable_set
+  }
+
+  var demands = @granted.with_run(run, need)
+  for at, plan in reverse @weekend.plans {
+    if not plan.is_protected { continue }
+    demands.plans[at] = none
+    if @fitter.fit(demands) is :fits(_) { return :would_break_plan(plan.name) }
+  }
+
+  demands.has_hand_backs = false
+  if @fitter.fit(demands) is :fits(_) { :would_break_hand_back } else { :outranked }
+}

@@ -1,0 +1,66 @@
+import ./request { Laps, Request }
+import ./samples { race_plan, sample_request, session, soft_run, stint }
+
+fn outcome_of(entered: Request) -> Outcome { allocate(Weekend.of(entered), 1000) }
+
+test "a practice run is refused if it would break a protected plan, and a shorter one goes ahead" {
+  entered = sample_request(
+    "S1 H1",
+    [session("FP1", [soft_run("long", 1, 6), soft_run("short", 2, 5)])],
+    [
+      race_plan("A", [stint("hard", 40)]),
+      race_plan("B", [stint("soft", 15)]),
+      race_plan("C", [stint("soft", 2)]),
+    ],
+  )
+  expect outcome_of(entered).refusals == [:would_break_plan("B"), none]
+}
+
+test "the better rank wins, whichever runs first, and the earlier run wins a tie" {
+  ranked = sample_request("S1", [session("FP1", [soft_run("a", 2, 15), soft_run("b", 1, 15)])])
+  expect outcome_of(ranked).refusals == [:outranked, none]
+
+  tied = sample_request("S1", [session("FP1", [soft_run("a", 1, 15), soft_run("b", 1, 15)])])
+  expect outcome_of(tied).refusals == [none, :outranked]
+}
+
+test "a required run beats any rank" {
+  runs = [soft_run("a", 1, 15), soft_run("b", 9, 15, required: true)]
+  expect outcome_of(sample_request("S1", [session("FP1", runs)])).refusals == [:outranked, none]
+}
+
+test "runs are moved onto one set to make room for a later one" {
+  runs = [soft_run("a", 1, 10), soft_run("b", 2, 10), soft_run("c", 3, 20)]
+  expect outcome_of(sample_request("S1 S2", [session("FP1", runs)])).refusals == [none, none, none]
+}
+
+test "a run is dropped if no set could do it, or if its set has to go back first" {
+  entered = sample_request("S1", [
+    session("FP1", [soft_run("a", 1, 21), soft_run("b", 3, 5)], 1),
+    session("FP2", [soft_run("c", 2, 5)]),
+  ])
+  expect outcome_of(entered).refusals == [:no_suitable_set, none, :would_break_hand_back]
+}
+
+test "there's no allocation if something that can't be dropped doesn't fit" {
+  plans = [race_plan("A", [stint("soft", 5, new: true)])]
+  expect outcome_of(sample_request("S1", [session("FP1", [], 2)])) fails Impossible.hand_backs
+  expect outcome_of(
+    sample_request("S1", [session("FP1", [], 1)], plans)
+  ) fails Impossible.protected_plan("A")
+  expect outcome_of(
+    sample_request("S1", [session("Q", [soft_run("a", 1, 1, required: true)])], plans)
+  ) fails Impossible.required_run("Q", "a", :would_break_plan("A"))
+}
+
+test "a search that gives up says so" {
+  var runs = [9, 9, 6, 6, 5, 5].map(laps => soft_run("run", 1, Laps(laps)))
+  for at in 0..runs.size { runs[at].name = "run {at}" }
+  outcome = allocate(Weekend.of(sample_request("S1 S2", [session("FP1", runs)])), 0)
+  expect outcome.refusals.has(:search_gave_up) and not outcome.is_exhaustive
+
+  for edit run in runs { run.required = true }
+  entered = sample_request("S1 S2", [session("FP1", runs)])
+  expect allocate(Weekend.of(entered), 0) fails Undecided {}
+  expect outcome_of(entered).is_exhaustive
+}
