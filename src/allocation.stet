@@ -29,7 +29,12 @@ pub data Assignment {
 }
 
 // Returns the set's condition after the weekend's first `run_count` runs.
-fn condition_after(weekend: Weekend, run_sets: [Size?], set: Size, run_count: Size) -> Condition {
+pub fn condition_after(
+  weekend: Weekend,
+  run_sets: [Size?],
+  set: Size,
+  run_count: Size,
+) -> Condition {
   require set < weekend.sets.size, run_count <= weekend.runs.size, run_count <= run_sets.size
   claim result.laps == laps_after(weekend, run_sets, set, run_count)
   claim result.wear.units == wear_after(weekend, run_sets, set, run_count)

@@ -1,9 +1,10 @@
 // Settles who gets tires, in order of priority. Each decision stands, but the sets that meet it are
 // chosen afresh for each later one, so an early choice of set never costs a run.
-import ./allocation { Allocation, Assignment, Condition, can_do }
+import ./allocation { Allocation, Assignment, Condition, can_do, condition_after }
 import ./fitting { Demands, Fit, Fitter }
 import ./hand_backs
-import ./weekend { Weekend }
+import ./request { Percent, Wear }
+import ./weekend { Need, Weekend }
 
 // Why a run got no tires.
 pub type Refusal =
@@ -62,6 +63,7 @@ pub fn allocate(weekend: Weekend, max_dead_ends: Size) -> Outcome {
   var planner = Planner.new(weekend, max_dead_ends)
   planner.protect_plans()
   refusals = planner.admit_runs()
+  planner.share_fresh_tires()
 
   assignment = Assignment {
     run_sets: planner.fit.run_sets,
@@ -156,4 +158,55 @@ fn Planner.explain_refusal(edit self, run: Size) -> Refusal {
 
   demands.has_hand_backs = false
   if @fitter.fit(demands) is :fits(_) { :would_break_hand_back } else { :outranked }
+}
+
+// One that wants the freshest set that it can get.
+type Claimant = run(Size) | stint(plan: Size, stint: Size)
+
+// This comes after the runs are admitted, so that nobody's fresher tires cost another's run.
+fn Planner.share_fresh_tires(edit self) {
+  for plan in 0..@weekend.plans.size {
+    if @granted.plans[plan] is not none { @freshen_plan(plan) }
+  }
+
+  for run in runs_by_priority(@weekend) {
+    if @granted.runs[run] is not none { @freshen(:run(run)) }
+  }
+}
+
+fn Planner.freshen_plan(edit self, plan: Size) {
+  for stint in 0..@weekend.plans[plan].stints.size { @freshen(:stint(plan, stint)) }
+}
+
+// Lowers the wear that the claimant starts with as far as it will go, and holds it there.
+fn Planner.freshen(edit self, claimant: Claimant) {
+  // A new set is often to be had, and asking for one saves the steps in between.
+  if @start_wear(claimant) > 0 { _ = @ask(@granted_with_limit(claimant, 0)) }
+  while @start_wear(claimant) > 0 {
+    fresher = @start_wear(claimant) - Percent.units(1)
+    if @ask(@granted_with_limit(claimant, fresher)) is not :granted { break }
+  }
+
+  @granted = @granted_with_limit(claimant, @start_wear(claimant))
+}
+
+fn Planner.granted_with_limit(self, claimant: Claimant, max_start_wear: Wear) -> Demands {
+  match claimant {
+    :run(run) => @granted.with_run(run, Need { ..@weekend.runs[run].need, max_start_wear })
+    :stint(plan, stint) => {
+      var stints = @granted.plans[plan] else panic("only a granted plan is freshened")
+      stints[stint].max_start_wear = max_start_wear
+      @granted.with_plan(plan, stints)
+    }
+  }
+}
+
+fn Planner.start_wear(self, claimant: Claimant) -> Percent {
+  (given, run_count) = match claimant {
+    :run(run) => (@fit.run_sets[run], run)
+    :stint(plan, stint) => (@fit.stint_sets[plan].map(sets => sets[stint]), @weekend.runs.size)
+  }
+
+  set = given else panic("whatever is granted has a set")
+  condition_after(@weekend, @fit.run_sets, set, run_count).wear
 }

@@ -64,3 +64,23 @@ test "a search that gives up says so" {
   expect allocate(Weekend.of(entered), 0) fails Undecided {}
   expect outcome_of(entered).is_exhaustive
 }
+
+fn run_start_wear(outcome: Outcome, run: Size) -> Percent {
+  set = outcome.allocation.assignment.run_sets[run] else panic("the run was dropped")
+  outcome.allocation.condition_before(set, run).wear
+}
+
+test "the better ranked run gets the new set, and the other reuses one" {
+  runs = [soft_run("a", 3, 2), soft_run("b", 2, 5), soft_run("c", 1, 3)]
+  outcome = outcome_of(sample_request("S1 S2", [session("FP1", runs)]))
+  expect [0, 1, 2].map(run => run_start_wear(outcome, Size(run))) == [0, 8, 0]
+}
+
+test "a protected stint gets fresh tires before any run, but never at the cost of one" {
+  plans = [race_plan("A", [stint("soft", 5)])]
+  short = [soft_run("a", 2, 5), soft_run("b", 1, 5)]
+  expect run_start_wear(outcome_of(sample_request("S1 S2", [session("Q", short)], plans)), 1) == 20
+
+  long = [soft_run("a", 2, 15), soft_run("b", 1, 15)]
+  expect outcome_of(sample_request("S1 S2", [session("Q", long)], plans)).refusals == [none, none]
+}
