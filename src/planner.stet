@@ -64,6 +64,7 @@ pub fn allocate(weekend: Weekend, max_dead_ends: Size) -> Outcome {
   planner.protect_plans()
   refusals = planner.admit_runs()
   planner.share_fresh_tires()
+  planner.keep_other_plans()
 
   assignment = Assignment {
     run_sets: planner.fit.run_sets,
@@ -209,4 +210,14 @@ fn Planner.start_wear(self, claimant: Claimant) -> Percent {
 
   set = given else panic("whatever is granted has a set")
   condition_after(@weekend, @fit.run_sets, set, run_count).wear
+}
+
+// A plan that isn't protected comes last, so it's kept only if that costs nobody a run or a
+// fresher set.
+fn Planner.keep_other_plans(edit self) {
+  for at, plan in @weekend.plans {
+    if not plan.is_protected and @ask(@granted.with_plan(at, plan.stints)) is :granted {
+      @freshen_plan(at)
+    }
+  }
 }

@@ -84,3 +84,14 @@ test "a protected stint gets fresh tires before any run, but never at the cost o
   long = [soft_run("a", 2, 15), soft_run("b", 1, 15)]
   expect outcome_of(sample_request("S1 S2", [session("Q", long)], plans)).refusals == [none, none]
 }
+
+test "a plan that isn't protected steers the hand-back, but gives way to a run" {
+  plans = [race_plan("B", [stint("soft", 10)], protected: false)]
+  kept = outcome_of(sample_request("S1 H1", [session("FP1", [soft_run("a", 1, 10)], 1)], plans))
+  expect kept.allocation.assignment
+    == Assignment { run_sets: [0], stint_sets: [[0]], handed_back_at: [none, 0] }
+
+  lost = outcome_of(sample_request("S1 H1", [session("FP1", [soft_run("a", 1, 11)], 1)], plans))
+  expect lost.allocation.assignment
+    == Assignment { run_sets: [0], stint_sets: [none], handed_back_at: [0, none] }
+}
