@@ -1,0 +1,52 @@
+import ./allocation { Condition }
+import ./report { DroppedRun, HandBack, Outing, RacePlan, SetHistory, Stint }
+import ./samples { race_plan, sample_request, session, soft_run, stint }
+
+test "the report has each set's weekend, the hand-backs, the plans and the dropped runs" {
+  entered = sample_request(
+    "S1 H1",
+    [
+      session("FP1", [soft_run("long", 2, 12)], hand_back: 1),
+      session("Q", [soft_run("push", 1, 3)]),
+    ],
+    [race_plan("A", [stint("soft", 10)]), race_plan("B", [stint("hard", 10)], protected: false)],
+  )
+  new = Condition { laps: 0, wear: 0 }
+  used = Condition { laps: 3, wear: 12 }
+  expect allocate(entered) == Report {
+    sets: [
+      SetHistory {
+        name: "S1",
+        compound: "soft",
+        lap_limit: 20,
+        outings: [Outing { session: "Q", run: "push", start: new, end: used }],
+        handed_back_after: none,
+        end: used,
+      },
+      SetHistory {
+        name: "H1",
+        compound: "hard",
+        lap_limit: 40,
+        outings: [],
+        handed_back_after: "FP1",
+        end: new,
+      },
+    ],
+    hand_backs: [HandBack { after_session: "FP1", sets: ["H1"] }],
+    race_plans: [
+      RacePlan {
+        name: "A",
+        is_protected: true,
+        stints: [Stint { set: "S1", start: used, end: Condition { laps: 13, wear: 52 } }],
+      },
+      RacePlan { name: "B", is_protected: false, stints: none },
+    ],
+    dropped: [DroppedRun { session: "FP1", run: "long", rank: 2, reason: :would_break_plan("A") }],
+    is_exhaustive: true,
+  }
+}
+
+test "a weekend with nothing in it has an empty report" {
+  expect allocate(Request { compounds: [], sets: [] })
+    == Report { sets: [], hand_backs: [], race_plans: [], dropped: [], is_exhaustive: true }
+}
