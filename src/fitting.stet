@@ -15,14 +15,16 @@ pub fn Demands.nothing(weekend: Weekend) -> Demands {
   }
 }
 
-pub fn Demands.with_run(take self, run: Size, need: Need) -> Demands {
-  @runs[run] = need
-  self
+pub fn Demands.with_run(self, run: Size, need: Need) -> Demands {
+  var more = self
+  more.runs[run] = need
+  more
 }
 
-pub fn Demands.with_plan(take self, plan: Size, take stints: List<Need>) -> Demands {
-  @plans[plan] = stints
-  self
+pub fn Demands.with_plan(self, plan: Size, take stints: List<Need>) -> Demands {
+  var more = self
+  more.plans[plan] = stints
+  more
 }
 
 // Sets for the demands, which leave enough others for the hand-backs.
