@@ -1,7 +1,7 @@
 // Packs the runs, stints and hand-backs of one compound onto that compound's sets. This is bin
 // packing, so it takes a backtracking search.
 import ./allocation { Condition, can_do }
-import ./weekend { Need, TireSet }
+import ./weekend { Need, TireSet, worn_out }
 
 // Something that takes a set. A time is a count of the weekend's runs that come before it.
 pub type Job =
@@ -24,9 +24,12 @@ pub fn Budget.spend(edit self) {
 
 // Returns each set's load, or none if the jobs can't all be done.
 pub fn pack(sets: [TireSet], jobs: [Job], edit budget: Budget) -> List<Load>? {
+  hardest_first = jobs.sorted_by(job => job.ease())
   var search = Search {
     sets,
-    jobs: jobs.sorted_by(job => job.ease()),
+    jobs: hardest_first,
+    runs_by_laps: largest_runs_first(hardest_first, need => need.laps),
+    runs_by_wear: largest_runs_first(hardest_first, need => need.wear.units),
     loads: List.filled(sets.size, []),
     is_placed: List.filled(jobs.size, false),
     is_open: List.filled(jobs.size, List.filled(sets.size, true)),
@@ -90,7 +93,9 @@ fn can_carry(set: TireSet, load: [Job]) -> Bool {
 
 type Search {
   sets: [TireSet],
-  jobs: List<Job>,
+  jobs: [Job],
+  runs_by_laps: List<SizedRun>,
+  runs_by_wear: List<SizedRun>,
   loads: List<Load>,
   is_placed: List<Bool>,
   is_open: List<List<Bool>>,  // By job and then by set, whether the job may still go there.
@@ -107,6 +112,8 @@ fn Search.place_the_rest(edit self, edit budget: Budget) -> Bool {
     @failures[job] += 1
     return false
   }
+
+  if not @has_room() { return false }
 
   for set in @sets_to_try(job) {
     if not @is_open[job][set] { continue }
@@ -224,4 +231,67 @@ fn Search.reopen(edit self, mark: Size) {
   }
 
   @closed.truncate(mark)
+}
+
+// A run's position among the jobs, and the laps or the wear that it uses.
+type SizedRun { job: Size, size: Int }
+
+fn largest_runs_first(jobs: [Job], size_of: fn(Need) -> Int) -> List<SizedRun> {
+  var runs = List<SizedRun>()
+  for at, job in jobs {
+    if job is :run(_, need) { runs.push(SizedRun { job: at, size: size_of(need) }) }
+  }
+
+  runs.sorted_by(run => -run.size)
+}
+
+// The laps or the wear that a set has left, and how much of it the runs offered so far could use.
+type Room {
+  left: Int,
+  run_count: Int = 0,
+  usable: Int = 0,
+  sums: u64 = 1,  // In a small room, bit n is set if some of those runs add up to n.
+}
+
+fn Room.offer(edit self, size: Int) {
+  require 0 < size <= @left
+
+  @run_count += 1
+  if @left < 63 {
+    @sums = (@sums | (@sums <<% u64(size))) & ((u64(1) << u64(@left + 1)) - 1)
+    @usable = 63 - Int(@sums.leading_zeros())
+  } else {
+    @usable = min(@usable + size, @left)
+  }
+}
+
+// Returns false if the runs that are left are plainly too many or too long. That rules out a tight
+// packing without trying each arrangement of it.
+fn Search.has_room(self) -> Bool {
+  var laps = List<Room>(), wear = List<Room>()
+  for at, set in @sets {
+    end = @committed(at)
+    laps.push(Room { left: set.lap_limit - end.laps })
+    wear.push(Room { left: (worn_out - end.wear).units })
+  }
+
+  @could_hold(laps, @runs_by_laps) and @could_hold(wear, @runs_by_wear)
+}
+
+// Tests the largest run, then the largest two, and so on, by their number and by their total.
+fn Search.could_hold(self, take rooms: List<Room>, runs: [SizedRun]) -> Bool {
+  var run_count = 0, total = 0
+  for run in runs {
+    if @is_placed[run.job] { continue }
+    run_count += 1
+    total += run.size
+    for set, is_open in @is_open[run.job] {
+      if is_open { rooms[set].offer(run.size) }
+    }
+
+    if rooms.sum(room => room.usable) < total { return false }
+    if rooms.sum(room => min(room.run_count, room.left / run.size)) < run_count { return false }
+  }
+
+  true
 }

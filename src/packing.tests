@@ -1,3 +1,4 @@
+import random
 import ./request { Laps, Wear }
 
 fn new_sets(count: Size) -> List<TireSet> {
@@ -49,4 +50,56 @@ test "identical sets aren't tried in every order" {
 
 test "a search that runs out of budget doesn't answer no" {
   expect packs(2, runs([9, 9, 6, 6, 5, 5]), dead_ends: 0) fails GaveUp {}
+}
+
+test "runs that are too many, or can't add up to fill the sets, are refused without a search" {
+  expect not packs(8, runs(List.filled_by(17, at => 7 + at % 3)), dead_ends: 0)
+  expect not packs(3, runs([6, 6, 6, 6, 6, 6, 9, 6, 6]), dead_ends: 0)
+}
+
+// Tries every set for every job, with none of the search's shortcuts.
+fn packs_plainly(sets: [TireSet], edit loads: List<Load>, jobs: [Job]) -> Bool {
+  job = jobs.first() else return true
+  for at, set in sets {
+    if loads[at].any(other => clash(job, other)) { continue }
+    loads[at].push(job)
+    if can_carry(set, loads[at]) and packs_plainly(sets, edit loads, jobs[1..]) { return true }
+    _ = loads[at].pop()
+  }
+
+  false
+}
+
+fn random_need(edit rng: random.Rng) -> Need {
+  var made = need(rng.between(4, 8))
+  if rng.chance(0.25) {
+    made.max_start_wear = request.Percent.units(20_000 * rng.between(0, 2))
+  }
+
+  if rng.chance(0.2) { made.wear = request.Percent.units(made.laps * 7000) }
+  made
+}
+
+test "the shortcuts never change the answer on tight packings" {
+  set_time_limit(120s)
+  var rng = random.new(1), packed = 0
+  for _ in 0..2000 {
+    var sets = new_sets(3)
+    for edit set in sets {
+      if rng.chance(0.2) { set.lap_limit = rng.between(15, 25) }
+      if rng.chance(0.2) { set.wear = 20 }
+    }
+
+    run_count = rng.between(6, 9)
+    var jobs = List.filled_by(run_count, time => Job.run(time, random_need(edit rng)))
+    for at in 0..rng.between(0, 3) { jobs.push(:stint(rng.below(2), at, random_need(edit rng))) }
+    for _ in 0..rng.between(0, 2) { jobs.push(:hand_back(rng.between(2, run_count))) }
+
+    var budget = Budget { dead_ends: 1_000_000 }, loads = List.filled(sets.size, Load())
+    expected = packs_plainly(sets, edit loads, jobs)
+    expect (pack(sets, jobs, edit budget) is not none) == expected
+    if expected { packed += 1 }
+  }
+
+  expect 500 <= packed <= 1500
 }
