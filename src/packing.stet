@@ -65,12 +65,27 @@ fn clash(a: Job, b: Job) -> Bool {
   }
 }
 
-// Tests whether two jobs could trade sets in any packing.
-fn are_alike(a: Job, b: Job) -> Bool {
+// Tests whether two of the jobs could trade sets in any packing.
+fn are_alike(a: Job, b: Job, jobs: [Job]) -> Bool {
   match (a, b) {
     (:stint(plan, _, need), :stint(other_plan, _, other_need)) =>
       plan == other_plan and need == other_need
+    (:run(time, need), :run(other_time, other_need)) if time != other_time => need == other_need
+      and not is_picky(need)
+      and not jobs.any(job => job.comes_between(min(time, other_time), max(time, other_time)))
     else => a == b
+  }
+}
+
+// Tests whether a run asks for a fresher set than it needs in order to finish.
+fn is_picky(need: Need) -> Bool { need.max_start_wear + need.wear < worn_out }
+
+// Tests whether it matters to this job which of the two times a set is driven at.
+fn Job.comes_between(self, early: Size, late: Size) -> Bool {
+  match self {
+    :run(time, need) => early < time < late and is_picky(need)
+    :hand_back(due) => early < due <= late
+    :stint(_, _, _) => false
   }
 }
 
@@ -205,7 +220,9 @@ fn Search.close_alike(edit self, failed_job: Size, failed_set: Size) {
   for set in 0..@sets.size {
     if not @sets_are_alike(set, failed_set) { continue }
     for job in 0..@jobs.size {
-      if not @is_placed[job] and @is_open[job][set] and are_alike(@jobs[job], @jobs[failed_job]) {
+      if not @is_placed[job]
+          and @is_open[job][set]
+          and are_alike(@jobs[job], @jobs[failed_job], @jobs) {
         @close(job, set)
       }
     }

@@ -103,3 +103,12 @@ test "the shortcuts never change the answer on tight packings" {
 
   expect 500 <= packed <= 1500
 }
+
+test "equal runs are alike, unless a picky run or a hand-back comes between them" {
+  first = Job.run(0, need(5))
+  last = Job.run(2, need(5))
+  expect are_alike(first, last, [first, :run(1, need(3)), last, :hand_back(3)])
+  expect not are_alike(first, last, [first, :run(1, need(3, 0)), last])
+  expect not are_alike(first, last, [first, :hand_back(2), last])
+  expect not are_alike(:run(0, need(5, 0)), :run(1, need(5, 0)), [])
+}
