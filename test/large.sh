@@ -1,0 +1,34 @@
+#!/bin/sh
+# Runs the built program on a 13-set weekend that's asked for 300 runs, ten times a real one's.
+set -eu
+
+awk 'BEGIN {
+  split("soft soft medium soft hard soft medium soft soft hard soft medium soft", kinds)
+  print "{\"compounds\": [{\"name\": \"soft\", \"lap_limit\": 22, \"wear_per_lap\": 3.5},"
+  print "{\"name\": \"medium\", \"lap_limit\": 32, \"wear_per_lap\": 2.4},"
+  print "{\"name\": \"hard\", \"lap_limit\": 42, \"wear_per_lap\": 1.8}], \"sets\": ["
+  for (set = 1; set <= 13; set++)
+    printf "%s{\"name\": \"T%d\", \"compound\": \"%s\"}\n", (set > 1 ? "," : ""), set, kinds[set]
+  print "], \"sessions\": ["
+  for (session = 1; session <= 4; session++) {
+    printf "%s{\"name\": \"P%d\", \"hand_backs\": [{\"count\": %d}], \"runs\": [\n",
+      (session > 1 ? "," : ""), session, (session < 4 ? 2 : 0)
+    for (run = 1; run <= 75; run++) {
+      n = session * 75 + run
+      printf "%s{\"name\": \"run-%d\", \"rank\": %d, \"compound\": \"%s\", \"laps\": %d, \"new\": %s}\n",
+        (run > 1 ? "," : ""), n, n * 37 % 101 + 1, kinds[n % 13 + 1], n * 7 % 11 + 3,
+        (n % 5 ? "false" : "true")
+    }
+    print "]}"
+  }
+  print "], \"race_plans\": [{\"name\": \"A\", \"protected\": true, \"stints\": ["
+  print "{\"compound\": \"medium\", \"laps\": 22}, {\"compound\": \"hard\", \"laps\": 35}]}]}"
+}' > weekend.json
+
+"$PROGRAM" weekend.json > out
+
+# Each run is shown once, on a set or as dropped.
+test "$(grep -c ' run-[0-9]' out)" = 300
+test "$(grep -c 'handed back' out)" = 6
+grep -q '^A  *protected' out
+if grep 'gave up' out; then exit 1; fi
