@@ -23,3 +23,17 @@
 5. A run that goes ahead gets the tires that it asked for, and a required run is never dropped.
 6. A run is dropped only if it can't fit beside what outranks it, or else the report says that the
    search gave up.
+
+## Other rules
+
+- Of two runs with the same rank, the one that's driven first wins.
+- A run is driven whole, on one set, or dropped. It's never shortened or moved to another compound.
+- Nothing can insist on a used set. `new` means no wear at all, and overrides `max_start_wear`.
+- A set that arrives with `laps_done` and no `wear` is worn at its compound's rate. One that's
+  already past a limit, or has laps and 0 wear, is bad input.
+- A lap count or limit is at most 100,000, which is as long as a set lasts at the smallest wear rate.
+- Names are compared exactly. They're unique within their kind, and a run's within its session.
+- A hand-back before any running is entered as a first session with no runs.
+- A dropped run's reason names the first protected plan that, together with those listed before it,
+  is in its way. If it wouldn't fit even with no plans, the reason is the hand-backs, and failing
+  that, the runs that outrank it.
