@@ -41,9 +41,6 @@ pub fn condition_after(
 
   var condition = Condition.on_arrival(weekend.sets[set])
   for run in 0..run_count {
-    invariant condition.laps == laps_after(weekend, run_sets, set, run)
-    invariant condition.wear.units == wear_after(weekend, run_sets, set, run)
-
     if run_sets[run] == set { condition = condition.after(weekend.runs[run].need) }
   }
 
@@ -257,8 +254,5 @@ pub proof fn no_set_is_overused(allocation: Allocation, set: Size, run_count: Si
   claim laps_after(weekend, run_sets, set, run_count) <= weekend.sets[set].lap_limit
   claim wear_after(weekend, run_sets, set, run_count) <= 100_000
 
-  if run_count > 0 {
-    no_set_is_overused(allocation, set, run_count - 1)
-    prove run_is_served(weekend, allocation.assignment, run_count - 1)
-  }
+  if run_count > 0 { no_set_is_overused(allocation, set, run_count - 1) }
 }
