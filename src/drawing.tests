@@ -36,7 +36,7 @@ fn random_session(edit rng: random.Rng, name: Str) -> Session {
   for at in 0..rng.between(0, 3) {
     wanted = random_stint(edit rng)
     session.runs.push(Run {
-      name: "{name} run {at}",
+      name: "run {at}",
       rank: rng.between(1, 4),
       required: rng.chance(0.07),
       compound: wanted.compound,

@@ -1,6 +1,6 @@
 // Compares the library with a model that tries every way to give out the sets of a small weekend.
 // The model reads the request as it was entered, and calls none of the library's code.
-import ./acting { Ending, Tire, act_out, arrivals, as_stint, drive }
+import ./acting { Ending, Tire, act_out, arrivals, as_stint, drive, takes }
 import ./drawing { random_request }
 import ./planner
 import ./request { HandBack, Percent, Request, Run, Stint }
@@ -22,7 +22,7 @@ fn ways_on_from_run(entered: Request, way: Way, run: Run) -> List<Way> {
 
 fn ways_to_give_one_back(way: Way, due: HandBack) -> List<Way> {
   way.tires
-    .filter(tire => due.compounds is not some(names) or names.has(tire.compound))
+    .filter(tire => takes(due, tire.compound))
     .map(gone => Way { tires: way.tires.filter(tire => tire != gone), run_wear: way.run_wear })
 }
 
@@ -40,6 +40,7 @@ fn ways_to_race(entered: Request, left: [Tire], stints: [Stint]) -> List<List<Pe
   ways
 }
 
+// Lists each way through the sessions, with the freshest start that it leaves for each plan.
 fn all_endings(entered: Request) -> List<Ending> {
   var ways: List<Way> = [Way { tires: arrivals(entered), run_wear: [] }]
   for session in entered.sessions {
@@ -54,9 +55,7 @@ fn all_endings(entered: Request) -> List<Ending> {
 
   ways.map(way => Ending {
     run_wear: way.run_wear,
-    plan_wear: entered.race_plans.map(
-      plan => ways_to_race(entered, way.tires, plan.stints).sorted().first_items(1)
-    ),
+    plan_wear: entered.race_plans.map(plan => ways_to_race(entered, way.tires, plan.stints).min()),
   })
 }
 
@@ -70,9 +69,7 @@ fn best_ending(entered: Request) -> Ending? {
   runs = entered.sessions.flat_map(session => session.runs)
   var endings = all_endings(entered)
   for at, plan in entered.race_plans {
-    if plan.protected {
-      endings.retain(ending => not ending.plan_wear[at].is_empty())
-    }
+    if plan.protected { endings.retain(ending => ending.plan_wear[at] is not none) }
   }
 
   for at, run in runs {
@@ -87,7 +84,9 @@ fn best_ending(entered: Request) -> Ending? {
   }
 
   for at, plan in entered.race_plans {
-    if plan.protected { keep_least(edit endings, ending => ending.plan_wear[at]) }
+    if plan.protected {
+      keep_least(edit endings, ending => ending.plan_wear[at] else [])
+    }
   }
 
   for (_, _, at) in order {
@@ -95,7 +94,7 @@ fn best_ending(entered: Request) -> Ending? {
   }
 
   for at in 0..entered.race_plans.size {
-    keep_least(edit endings, ending => (ending.plan_wear[at].is_empty(), ending.plan_wear[at]))
+    keep_least(edit endings, ending => (ending.plan_wear[at] is none, ending.plan_wear[at] else []))
   }
 
   endings[0]
