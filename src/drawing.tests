@@ -1,81 +1,116 @@
-// Draws weekends for tests. A seed always gives the same one.
+// Draws weekends for tests. A shape and a seed always give the same one.
 import random
 import ./request {
-  Compound, HandBack, Laps, Percent, RacePlan, Request, Run, Session, Stint, TireSet,
+  Compound, HandBack, Laps, Name, Percent, RacePlan, Request, Run, Session, Stint, TireSet,
 }
 
-fn random_compound(edit rng: random.Rng) -> Text {
-  if rng.chance(0.7) { "soft" } else { "hard" }
+// A crowded weekend has many runs for each set, and a varied one has many ways to share its
+// hand-backs among the compounds. A real one is too large for the model.
+pub table Shape | sets: (Int, Int) | sessions: Int | runs: (Int, Int) | most_stints: Int
+    | lap_scale: Int {
+  crowded | (2, 5)   | 3 | (0, 3) | 2 | 1
+  varied  | (5, 8)   | 3 | (0, 2) | 2 | 1
+  real    | (13, 20) | 4 | (3, 7) | 3 | 4
 }
 
-fn random_stint(edit rng: random.Rng) -> Stint {
-  var stint = Stint {
-    compound: random_compound(edit rng),
-    laps: rng.between(1, 5),
-    new: rng.chance(0.2),
+pub type SmallShape = Shape where it is not :real
+
+pub fn random_request(shape: Shape, seed: u64) -> Request {
+  var rng = random.new(seed)
+  compounds =
+    all_compounds(shape).first_items(if shape is :crowded { 2 } else { rng.between(3, 5) })
+  var draw = Draw { shape, rng, compounds: compounds.map(compound => compound.name) }
+  sets = List.filled_by(draw.count(shape.sets), at => draw.set("set {at}"))
+  sessions = List.filled_by(shape.sessions, at => draw.session("session {at}"))
+  race_plans = List.filled_by(draw.count((0, 3)), at => draw.plan("plan {at}"))
+  Request { compounds, sets, sessions, race_plans }
+}
+
+fn all_compounds(shape: Shape) -> List<Compound> {
+  [("soft", 8, 10), ("hard", 10, 5), ("medium", 9, 8), ("intermediate", 7, 15), ("wet", 6, 12)].map(
+    ((name, lap_limit, rate)) => Compound {
+      name,
+      lap_limit: lap_limit * shape.lap_scale,
+      wear_per_lap: Percent.units(1000 * rate / shape.lap_scale),
+    }
+  )
+}
+
+type Draw { shape: Shape, rng: random.Rng, compounds: List<Name> }
+
+fn Draw.count(edit self, range: (Int, Int)) -> Int { @rng.between(range.0, range.1) }
+
+fn Draw.laps(edit self, least: Int, most: Int) -> Laps {
+  @rng.between(least, most * @shape.lap_scale)
+}
+
+fn Draw.compound(edit self) -> Name {
+  if @shape is :crowded {
+    return if @rng.chance(0.7) { "soft" } else { "hard" }
   }
 
-  if rng.chance(0.3) {
-    stint.max_start_wear = Percent.units(10_000 * rng.between(0, 5))
+  @compounds[@rng.below(@compounds.size)]
+}
+
+fn Draw.stint(edit self) -> Stint {
+  var stint = Stint { compound: @compound(), laps: @laps(1, 5), new: @rng.chance(0.2) }
+  if @rng.chance(0.3) {
+    stint.max_start_wear = Percent.units(10_000 * @rng.between(0, 5))
   }
 
-  if rng.chance(0.3) { stint.wear_per_lap = Percent.units(5000 * rng.between(1, 5)) }
+  if @rng.chance(0.3) {
+    stint.wear_per_lap = Percent.units(5000 * @rng.between(1, 5) / @shape.lap_scale)
+  }
+
   stint
 }
 
-fn random_set(edit rng: random.Rng, name: Str) -> TireSet {
-  var set = TireSet { name, compound: random_compound(edit rng) }
-  if rng.chance(0.2) { set.lap_limit = Laps(rng.between(3, 12)) }
-  if rng.chance(0.2) { set.laps_done = rng.between(1, 3) }
-  if rng.chance(0.1) { set.wear = Percent.units(10_000 * rng.between(1, 10)) }
+fn Draw.set(edit self, name: Str) -> TireSet {
+  var set = TireSet { name, compound: @compound() }
+  if @rng.chance(0.2) { set.lap_limit = @laps(3 * @shape.lap_scale, 12) }
+  if @rng.chance(0.2) { set.laps_done = @laps(1, 3) }
+  if @rng.chance(0.1) { set.wear = Percent.units(10_000 * @rng.between(1, 10)) }
   set
 }
 
-fn random_session(edit rng: random.Rng, name: Str) -> Session {
-  var session = Session { name }
-  for at in 0..rng.between(0, 3) {
-    wanted = random_stint(edit rng)
-    session.runs.push(Run {
-      name: "run {at}",
-      rank: rng.between(1, 4),
-      required: rng.chance(0.07),
-      compound: wanted.compound,
-      laps: wanted.laps,
-      new: wanted.new,
-      max_start_wear: wanted.max_start_wear,
-      wear_per_lap: wanted.wear_per_lap,
-    })
+fn Draw.run(edit self, name: Str) -> Run {
+  wanted = @stint()
+  Run {
+    name,
+    rank: @rng.between(1, 4),
+    required: @rng.chance(0.07),
+    compound: wanted.compound,
+    laps: wanted.laps,
+    new: wanted.new,
+    max_start_wear: wanted.max_start_wear,
+    wear_per_lap: wanted.wear_per_lap,
+  }
+}
+
+fn Draw.hand_back(edit self) -> HandBack {
+  var due = HandBack { count: if @rng.chance(0.7) { 1 } else { @rng.between(0, 2) } }
+  if @shape is :real { due.count += 1 }
+  if @shape is :crowded {
+    if @rng.chance(0.3) { due.compounds = [@compound()] }
+  } else if @rng.chance(0.6) {
+    due.compounds = List.filled_by(@count((2, 5)), _ => @compound())  // A name may be repeated.
   }
 
-  while session.hand_backs.size < 2 and rng.chance(0.35) {
-    var due = HandBack { count: if rng.chance(0.7) { 1 } else { rng.between(0, 2) } }
-    if rng.chance(0.3) { due.compounds = [random_compound(edit rng)] }
-    session.hand_backs.push(due)
-  }
+  due
+}
 
+fn Draw.session(edit self, name: Str) -> Session {
+  var session = Session { name, runs: List.filled_by(@count(@shape.runs), at => @run("run {at}")) }
+  if @shape is not :crowded { session.hand_backs.push(@hand_back()) }
+  while session.hand_backs.size < 2 and @rng.chance(0.35) { session.hand_backs.push(@hand_back()) }
   session
 }
 
-pub fn random_request(seed: u64) -> Request {
-  var rng = random.new(seed)
-  var entered = Request {
-    compounds: [
-      Compound { name: "soft", lap_limit: 8, wear_per_lap: 10 },
-      Compound { name: "hard", lap_limit: 10, wear_per_lap: 5 },
-    ],
-    sets: [],
+fn Draw.plan(edit self, name: Str) -> RacePlan {
+  protected = @rng.chance(0.5)
+  RacePlan {
+    name,
+    protected,
+    stints: List.filled_by(@count((1, @shape.most_stints)), _ => @stint()),
   }
-
-  for at in 0..rng.between(2, 5) { entered.sets.push(random_set(edit rng, "set {at}")) }
-  for at in 0..3 {
-    entered.sessions.push(random_session(edit rng, "session {at}"))
-  }
-
-  for at in 0..rng.between(0, 3) {
-    var plan = RacePlan { name: "plan {at}", protected: rng.chance(0.5), stints: [] }
-    for _ in 0..rng.between(1, 2) { plan.stints.push(random_stint(edit rng)) }
-    entered.race_plans.push(plan)
-  }
-
-  entered
 }

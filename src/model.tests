@@ -1,7 +1,7 @@
 // Compares the library with a model that tries every way to give out the sets of a small weekend.
 // The model reads the request as it was entered, and calls none of the library's code.
 import ./acting { Ending, Tire, act_out, arrivals, as_stint, drive, takes }
-import ./drawing { random_request }
+import ./drawing { Shape, SmallShape, random_request }
 import ./planner
 import ./request { HandBack, Percent, Request, Run, Stint }
 import ./tires
@@ -49,7 +49,10 @@ fn all_endings(entered: Request) -> List<Ending> {
     }
 
     for due in session.hand_backs {
-      for _ in 0..due.count { ways = ways.flat_map(way => ways_to_give_one_back(way, due)) }
+      // The Set merges the ways that give the same sets back in different orders.
+      for _ in 0..due.count {
+        ways = Set.of(ways.flat_map(way => ways_to_give_one_back(way, due))).keys()
+      }
     }
   }
 
@@ -113,15 +116,16 @@ fn compare_with_model(entered: Request) -> Bool {
   true
 }
 
-test "any small weekend gets the model's best allocation" (seed: u64) {
-  _ = compare_with_model(random_request(seed))
+test "any small weekend gets the model's best allocation" (shape: SmallShape, seed: u64) {
+  _ = compare_with_model(random_request(shape, seed))
 }
 
 test "a fixed sample of weekends, possible and impossible, agrees with the model" {
   set_time_limit(120s)
+  shape = each(Shape.crowded, Shape.varied)
   var possible = 0
   for seed in 0..1000 {
-    if compare_with_model(random_request(u64(seed))) { possible += 1 }
+    if compare_with_model(random_request(shape, u64(seed))) { possible += 1 }
   }
 
   expect 300 <= possible <= 900

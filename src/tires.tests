@@ -1,4 +1,6 @@
+import ./acting { act_out }
 import ./allocation { Condition }
+import ./drawing { random_request }
 import ./report { DroppedRun, HandBack, Outing, RacePlan, SetHistory, Stint }
 import ./samples { race_plan, sample_request, session, soft_run, stint }
 
@@ -49,4 +51,25 @@ test "the report has each set's weekend, the hand-backs, the plans and the dropp
 test "a weekend with nothing in it has an empty report" {
   expect allocate(Request { compounds: [], sets: [] })
     == Report { sets: [], hand_backs: [], race_plans: [], dropped: [], is_exhaustive: true }
+}
+
+test "a report of a real size can be acted out, however soon the search gives up" {
+  set_time_limit(120s)
+  max_dead_ends: Size = each(10, 50, 2000)
+
+  // A small limit leaves most weekends undecided, so it takes more draws to get as many reports.
+  var reported = 0
+  for seed in 0..1000 {
+    entered = random_request(:real, u64(seed))
+    shown = allocate(entered, max_dead_ends) catch e {
+      expect e is not weekend.Invalid(_)
+      continue
+    }
+
+    _ = act_out(entered, shown)
+    reported += 1
+    if reported == 40 { break }
+  }
+
+  expect reported == 40
 }
