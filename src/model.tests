@@ -2,7 +2,8 @@
 // The model reads the request as it was entered, and calls none of the library's code.
 import ./acting { Ending, Tire, act_out, arrivals, as_stint, drive, takes }
 import ./drawing { Shape, SmallShape, random_request }
-import ./planner
+import ./planner { Impossible, Refusal }
+import ./report { Report }
 import ./request { HandBack, Percent, Request, Run, Stint }
 import ./tires
 
@@ -56,10 +57,12 @@ fn all_endings(entered: Request) -> List<Ending> {
     }
   }
 
-  ways.map(way => Ending {
+  endings = ways.map(way => Ending {
     run_wear: way.run_wear,
     plan_wear: entered.race_plans.map(plan => ways_to_race(entered, way.tires, plan.stints).min()),
   })
+
+  Set.of(endings).keys()
 }
 
 fn keep_least<K: Ordered + Equal + Copy>(edit endings: List<Ending>, key: fn(Ending) -> K) {
@@ -67,52 +70,127 @@ fn keep_least<K: Ordered + Equal + Copy>(edit endings: List<Ending>, key: fn(End
   endings = endings.filter(ending => key(ending) == least)
 }
 
-// Narrows the endings by each priority in turn. Returns none if the weekend is impossible.
-fn best_ending(entered: Request) -> Ending? {
-  runs = entered.sessions.flat_map(session => session.runs)
-  var endings = all_endings(entered)
-  for at, plan in entered.race_plans {
-    if plan.protected { endings.retain(ending => ending.plan_wear[at] is not none) }
-  }
+// A run, with its position among all of the weekend's.
+type Bid { at: Size, session: Text, run: Run }
 
-  for at, run in runs {
-    if run.required { endings.retain(ending => ending.run_wear[at] is not none) }
-  }
+type Model {
+  entered: Request,
+  bids: List<Bid>,  // By priority.
+  protected_plans: List<Size>,
+  endings: List<Ending>,
+  endings_without_hand_backs: List<Ending>,
+}
 
-  if endings.is_empty() { return none }
-
-  order = List.filled_by(runs.size, at => (not runs[at].required, runs[at].rank, at)).sorted()
-  for (_, _, at) in order {
-    keep_least(edit endings, ending => ending.run_wear[at] is none)
+fn Model.new(take entered: Request) -> Model {
+  var bids = List<Bid>(), protected_plans = List<Size>()
+  for session in entered.sessions {
+    for run in session.runs { bids.push(Bid { at: bids.size, session: session.name, run }) }
   }
 
   for at, plan in entered.race_plans {
-    if plan.protected {
-      keep_least(edit endings, ending => ending.plan_wear[at] else [])
+    if plan.protected { protected_plans.push(at) }
+  }
+
+  var lenient = copy entered
+  for edit session in lenient.sessions { session.hand_backs.clear() }
+  Model {
+    bids: bids.sorted_by(bid => (not bid.run.required, bid.run.rank, bid.at)),
+    protected_plans,
+    endings: all_endings(entered),
+    endings_without_hand_backs: all_endings(lenient),
+    entered,
+  }
+}
+
+fn Ending.serves(self, runs: [Size], plans: [Size]) -> Bool {
+  runs.all(at => @run_wear[at] is not none) and plans.all(at => @plan_wear[at] is not none)
+}
+
+// Names the first protected plan that, with those before it, can't have tires beside these runs.
+fn Model.plan_in_the_way(self, runs: [Size]) -> Text? {
+  for before, plan in @protected_plans {
+    if not @endings.any(ending => ending.serves(runs, @protected_plans[..before + 1])) {
+      return @entered.race_plans[plan].name
     }
   }
 
-  for (_, _, at) in order {
-    keep_least(edit endings, ending => ending.run_wear[at] else 0)
+  none
+}
+
+// Says why the run can't join the admitted ones, as NOTES.md has it. Returns none if it can.
+fn Model.refusal(self, admitted: [Size], bid: Bid) -> Refusal? {
+  runs = admitted + [bid.at]
+  if arrivals(@entered).all(tire => drive(@entered, tire, as_stint(bid.run)) is none) {
+    return :no_suitable_set
   }
 
-  for at in 0..entered.race_plans.size {
+  if not @endings_without_hand_backs.any(ending => ending.serves(runs, [])) { return :outranked }
+  if not @endings.any(ending => ending.serves(runs, [])) { return :would_break_hand_back }
+  :would_break_plan(try @plan_in_the_way(runs))
+}
+
+fn Model.why_impossible(self) -> Impossible? {
+  if @endings.is_empty() { return :hand_backs }
+  if @plan_in_the_way([]) is some(name) { return :protected_plan(name) }
+
+  var admitted = List<Size>()
+  for bid in @bids.filter(bid => bid.run.required) {
+    if @refusal(admitted, bid) is some(reason) {
+      return :required_run(bid.session, bid.run.name, reason)
+    }
+
+    admitted.push(bid.at)
+  }
+
+  none
+}
+
+// Narrows the endings by each priority in turn. Returns none if the weekend is impossible.
+fn Model.best_ending(self) -> Ending? {
+  required = @bids.filter(bid => bid.run.required).map(bid => bid.at)
+  var endings = @endings.filter(ending => ending.serves(required, @protected_plans))
+  if endings.is_empty() { return none }
+
+  for bid in @bids {
+    keep_least(edit endings, ending => ending.run_wear[bid.at] is none)
+  }
+
+  for at in @protected_plans {
+    keep_least(edit endings, ending => ending.plan_wear[at] else [])
+  }
+
+  for bid in @bids {
+    keep_least(edit endings, ending => ending.run_wear[bid.at] else 0)
+  }
+
+  for at in 0..@entered.race_plans.size {
     keep_least(edit endings, ending => (ending.plan_wear[at] is none, ending.plan_wear[at] else []))
   }
 
   endings[0]
 }
 
+fn Model.check_drops(self, shown: Report) {
+  var admitted = List<Size>()
+  for bid in @bids {
+    dropped =
+      shown.dropped.first_where(each => each.session == bid.session and each.run == bid.run.name)
+    expect dropped?.reason == @refusal(admitted, bid)
+    if dropped is none { admitted.push(bid.at) }
+  }
+}
+
 // Returns whether the weekend was possible.
 fn compare_with_model(entered: Request) -> Bool {
-  best = best_ending(entered) else {
-    expect tires.allocate(entered) fails planner.Impossible(_)
+  model = Model.new(entered)
+  shown = tires.allocate(entered) catch Impossible(why) {
+    expect why == model.why_impossible()
     return false
   }
 
-  shown = tires.allocate(entered)
   expect shown.is_exhaustive
-  expect act_out(entered, shown) == best
+  expect act_out(entered, shown) == model.best_ending()
+  model.check_drops(shown)
   true
 }
 
