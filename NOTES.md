@@ -23,6 +23,8 @@
 5. A run that goes ahead gets the tires that it asked for, and a required run is never dropped.
 6. A run is dropped only if it can't fit beside what outranks it, or else the report says that the
    search gave up.
+7. The reason that's given for a drop is true. If the search gave up on finding it, the report says
+   only that the run can't fit.
 
 ## Other rules
 

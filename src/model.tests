@@ -1,7 +1,7 @@
 // Compares the library with a model that tries every way to give out the sets of a small weekend.
 // The model reads the request as it was entered, and calls none of the library's code.
 import ./acting { Ending, Tire, act_out, arrivals, as_stint, drive, takes }
-import ./drawing { Shape, SmallShape, random_request }
+import ./drawing { SmallShape, random_request }
 import ./planner { Impossible, Refusal }
 import ./report { Report }
 import ./request { HandBack, Percent, Request, Run, Stint }
@@ -170,41 +170,95 @@ fn Model.best_ending(self) -> Ending? {
   endings[0]
 }
 
+// Tests that what was said of a run is true, given what's really in its way. A search that gave up
+// may say less.
+fn is_truthful(said: Refusal?, truth: Refusal?) -> Bool {
+  match said {
+    some(:search_gave_up) => true
+    some(:unexplained) => truth is not none
+    else => said == truth
+  }
+}
+
+// Judges each run against the ones that the report admitted ahead of it, which needn't be the best
+// ones if the search gave up.
 fn Model.check_drops(self, shown: Report) {
   var admitted = List<Size>()
   for bid in @bids {
-    dropped =
-      shown.dropped.first_where(each => each.session == bid.session and each.run == bid.run.name)
-    expect dropped?.reason == @refusal(admitted, bid)
-    if dropped is none { admitted.push(bid.at) }
+    said = shown.dropped.first_where(
+      each => each.session == bid.session and each.run == bid.run.name
+    )?.reason
+    truth = @refusal(admitted, bid)
+    expect is_truthful(said, truth)
+    if shown.is_exhaustive { expect said == truth }
+    if said is none { admitted.push(bid.at) }
   }
 }
 
-// Returns whether the weekend was possible.
-fn compare_with_model(entered: Request) -> Bool {
+fn Model.check_impossible(self, said: Impossible) {
+  truth = @why_impossible()
+  if said is :required_run(session, run, reason)
+      and truth is some(:required_run(_, _, real_reason)) {
+    expect truth == :required_run(session, run, real_reason)
+    expect reason != :search_gave_up and is_truthful(reason, real_reason)
+  } else {
+    expect said == truth
+  }
+}
+
+// How a call ended, so that a test can tell that its sample reached each way.
+type Result = best | cut_short | impossible | undecided
+
+fn Model.check_call(self, max_dead_ends: Size) -> Result {
+  shown = tires.allocate(@entered, max_dead_ends) catch e {
+    if e is planner.Undecided(_) { return :undecided }
+    Impossible(why) = e else panic("a drawn request is valid")
+    @check_impossible(why)
+    return if why == @why_impossible() { :impossible } else { :cut_short }
+  }
+
+  ending = act_out(@entered, shown)
+  @check_drops(shown)
+  if not shown.is_exhaustive { return :cut_short }
+  expect ending == @best_ending()
+  :best
+}
+
+// Tries the default limit, and then each one from 0 until the search stops giving up.
+fn compare_with_model(entered: Request) -> List<Result> {
   model = Model.new(entered)
-  shown = tires.allocate(entered) catch Impossible(why) {
-    expect why == model.why_impossible()
-    return false
+  var results: List<Result> = [model.check_call(tires.default_max_dead_ends)]
+  expect results[0] is :best | :impossible
+
+  for max_dead_ends in 0..100 {
+    results.push(model.check_call(max_dead_ends))
+    if results.last() == results[0] { break }
   }
 
-  expect shown.is_exhaustive
-  expect act_out(entered, shown) == model.best_ending()
-  model.check_drops(shown)
-  true
+  results
 }
 
-test "any small weekend gets the model's best allocation" (shape: SmallShape, seed: u64) {
+test "any small weekend gets the model's answer, or is told that the search gave up" (
+  shape: SmallShape,
+  seed: u64,
+) {
+  set_time_limit(120s)
   _ = compare_with_model(random_request(shape, seed))
 }
 
-test "a fixed sample of weekends, possible and impossible, agrees with the model" {
-  set_time_limit(120s)
-  shape = each(Shape.crowded, Shape.varied)
-  var possible = 0
-  for seed in 0..1000 {
-    if compare_with_model(random_request(shape, u64(seed))) { possible += 1 }
-  }
+fn compare_fixed_sample(shape: SmallShape) {
+  results = List.filled_by(1000, seed => compare_with_model(random_request(shape, u64(seed))))
+  expect 300 <= results.count(each => each.has(:best)) <= 900
+  expect results.count(each => each.has(:cut_short)) >= 50
+  expect results.count(each => each.has(:undecided)) >= 50
+}
 
-  expect 300 <= possible <= 900
+test "a fixed sample of crowded weekends agrees with the model" {
+  set_time_limit(120s)
+  compare_fixed_sample(:crowded)
+}
+
+test "a fixed sample of weekends with three to five compounds agrees with the model" {
+  set_time_limit(120s)
+  compare_fixed_sample(:varied)
 }

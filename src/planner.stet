@@ -12,7 +12,8 @@ pub type Refusal =
   | would_break_plan(plan: Text)
   | would_break_hand_back
   | outranked
-  | search_gave_up
+  | unexplained     // It can't fit, but the search gave up on why.
+  | search_gave_up  // It may fit.
 
 pub Refusal is Shown {
   fn text(self) -> Text {
@@ -21,6 +22,7 @@ pub Refusal is Shown {
       :would_break_plan(plan) => "it would leave race plan \"{plan}\" without suitable tires"
       :would_break_hand_back => "it would leave too few sets to hand back"
       :outranked => "the sets that could do it go to runs that outrank it"
+      :unexplained => "it can't fit beside what outranks it, but the search gave up on finding why"
       :search_gave_up => "the search gave up before it found a way to fit it"
     }
   }
@@ -143,22 +145,32 @@ fn Planner.admit_runs(edit self) -> List<Refusal?> {
 }
 
 // Lifts the protected plans, last first, and then the hand-backs, and blames the one whose going
-// lets the run fit.
+// lets the run fit. That takes knowing that the run didn't fit just before, which a search that
+// gave up doesn't show.
 fn Planner.explain_refusal(edit self, run: Size) -> Refusal {
   need = @weekend.runs[run].need
   if not @weekend.sets.any(set => can_do(set, Condition.on_arrival(set), need)) {
     return :no_suitable_set
   }
 
-  var demands = @granted.with_run(run, need)
+  var demands = @granted.with_run(run, need), is_ruled_out = true
   for at, plan in reverse @weekend.plans {
     if not plan.is_protected { continue }
     demands.plans[at] = none
-    if @fitter.fit(demands) is :fits(_) { return :would_break_plan(plan.name) }
+    answer = @fitter.fit(demands)
+    if answer is :fits(_) {
+      return if is_ruled_out { :would_break_plan(plan.name) } else { :unexplained }
+    }
+
+    is_ruled_out = answer is :impossible
   }
 
   demands.has_hand_backs = false
-  if @fitter.fit(demands) is :fits(_) { :would_break_hand_back } else { :outranked }
+  match @fitter.fit(demands) {
+    :fits(_) => if is_ruled_out { :would_break_hand_back } else { :unexplained }
+    :impossible => :outranked
+    :gave_up => :unexplained
+  }
 }
 
 // One that wants the freshest set that it can get.

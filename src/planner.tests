@@ -1,3 +1,4 @@
+import ./drawing { random_request }
 import ./request { Laps, Request }
 import ./samples { race_plan, sample_request, session, soft_run, stint }
 
@@ -63,6 +64,47 @@ test "a search that gives up says so" {
   entered = sample_request("S1 S2", [session("FP1", runs)])
   expect allocate(Weekend.of(entered), 0) fails Undecided {}
   expect outcome_of(entered).is_exhaustive
+}
+
+// Without the plan, the runs fit on the two sets, in a way that takes a search to find.
+fn one_lap_short(required: Bool) -> Request {
+  laps: List<Laps> = [10, 8, 4, 4, 7, 6]
+  runs = List.filled_by(6, at => soft_run("run {at}", 1, laps[at], required: required))
+  sample_request("S1 S2", [session("FP1", runs)], [race_plan("A", [stint("soft", 2)])])
+}
+
+fn refusal_of(entered: Request, run: Size, max_dead_ends: Size) -> Refusal? {
+  allocate(Weekend.of(entered), max_dead_ends).refusals[run]
+}
+
+test "a search that gives up on a drop's reason doesn't blame the other runs" {
+  expect refusal_of(one_lap_short(false), 5, 1000) == :would_break_plan("A")
+  expect refusal_of(one_lap_short(false), 5, 1) == :unexplained
+}
+
+test "nor does it blame the hand-backs, or the wrong plan" {
+  expect refusal_of(random_request(:crowded, 530), 3, 1000) == :would_break_plan("plan 0")
+  expect refusal_of(random_request(:crowded, 530), 3, 4) == :unexplained
+
+  expect refusal_of(random_request(:crowded, 1019), 3, 1000) == :would_break_plan("plan 1")
+  expect refusal_of(random_request(:crowded, 1019), 3, 8) == :unexplained
+}
+
+test "a required run that can't fit makes the weekend impossible, even if it's unexplained" {
+  expect allocate(Weekend.of(one_lap_short(true)), 1) fails Impossible.required_run(
+    "FP1",
+    "run 5",
+    :unexplained,
+  )
+}
+
+test "each reason has its own words" {
+  expect "{Refusal.no_suitable_set}" == "no set could do it, even with nothing else to run"
+  expect "{Refusal.would_break_hand_back}" == "it would leave too few sets to hand back"
+  expect "{Refusal.outranked}" == "the sets that could do it go to runs that outrank it"
+  expect "{Refusal.search_gave_up}" == "the search gave up before it found a way to fit it"
+  expect "{Refusal.unexplained}"
+    == "it can't fit beside what outranks it, but the search gave up on finding why"
 }
 
 fn run_start_wear(outcome: Outcome, run: Size) -> Percent {
