@@ -1,5 +1,9 @@
-import ./request { HandBack, Session }
+import ./acting { takes }
+import ./drawing { Shape, SmallShape, random_request }
+import ./report { Report, SetHistory }
+import ./request { HandBack, Request, Session }
 import ./samples { race_plan, sample_request, session, soft_run, stint }
+import ./tires
 
 test "the most worn sets go back, the worst first" {
   runs = [soft_run("a", 1, 3), soft_run("b", 1, 9), soft_run("c", 1, 6)]
@@ -25,4 +29,66 @@ test "a set moves to a later hand-back that takes only its compound" {
   soft_only = Session { name: "FP2", hand_backs: [HandBack { count: 1, compounds: ["soft"] }] }
   entered = sample_request("S1 H1", [session("FP1", [soft_run("a", 1, 9)], 1), soft_only])
   expect pick(Weekend.of(entered), Fit { run_sets: [0], stint_sets: [] }) == [1, 0]
+}
+
+// Tests that no later session and no race plan counts on the set.
+fn is_free(shown: Report, set: SetHistory, later: [Session]) -> Bool {
+  not set.outings.any(outing => later.any(each => each.name == outing.session))
+    and not shown.race_plans.any(
+      plan => plan.stints is some(all) and all.any(each => each.set == set.name)
+    )
+}
+
+// Lists the total wear of every choice of sets that meets the hand-backs, and leaves the report's
+// runs and stints where they are.
+fn wear_of_each_choice(entered: Request, shown: Report) -> List<Percent> {
+  var choices = Map<u64, Percent>()  // A key has a bit for each set that has gone back.
+  choices[0] = 0
+  for at, ended in entered.sessions {
+    for due in ended.hand_backs {
+      may_go = shown.sets.map(
+        set => takes(due, set.compound) and is_free(shown, set, entered.sessions[at + 1..])
+      )
+      for _ in 0..due.count { choices = with_one_more(choices, shown.sets, may_go) }
+    }
+  }
+
+  choices.values()
+}
+
+fn with_one_more(
+  choices: Map<u64, Percent>,
+  sets: [SetHistory],
+  may_go: [Bool],
+) -> Map<u64, Percent> {
+  var larger = Map<u64, Percent>()
+  for gone, wear in choices {
+    for at, set in sets {
+      bit = u64(1) << u64(at)
+      if may_go[at] and (gone & bit) == 0 { larger[gone | bit] = wear + set.end.wear }
+    }
+  }
+
+  larger
+}
+
+// Returns whether less worn sets could have gone back instead.
+fn check_most_worn(entered: Request) -> Bool {
+  shown = tires.allocate(entered, 500) catch _ { return false }  // The model checks the refusals.
+  totals = wear_of_each_choice(entered, shown)
+  gone = shown.sets.filter(set => set.handed_back_after is not none)
+  expect totals.max() == gone.sum(set => set.end.wear)
+  totals.min() != totals.max()
+}
+
+test "no other choice among the free sets hands back more wear" (shape: SmallShape, seed: u64) {
+  _ = check_most_worn(random_request(shape, seed))
+}
+
+test "the most worn sets go back in a fixed sample of each shape" {
+  set_time_limit(120s)
+  shape = each(Shape.all)
+  size = if shape is :real { 60 } else { 1000 }
+  had_choice = List.filled_by(size, seed => check_most_worn(random_request(shape, u64(seed))))
+  expect had_choice.count(had => had) >= size / 10
 }
