@@ -26,6 +26,7 @@ awk 'BEGIN {
 }' > weekend.json
 
 "$PROGRAM" weekend.json > out
+python3 "$(dirname "$0")/act_out.py" weekend.json out
 
 # Each run is shown once, on a set or as dropped.
 test "$(grep -c ' run-[0-9]' out)" = 300
