@@ -77,3 +77,92 @@ pub data Stint {
 
 // Reads a request from JSON. An unknown field is an error, so a misspelled limit isn't ignored.
 pub fn Request.from_json(source: [u8]) -> Request { json.decode_strict<Request>(source) }
+
+// The rest of this file says what a request means, for the prover. Wear is in thousandths of a
+// percent.
+
+// What a run or a stint asks of a set, and the laps and wear that it adds.
+pub spec data Ask { compound: Text, max_start_wear: Int, laps: Int, wear: Int }
+
+pub spec fn Run.ask(self, compounds: [Compound]) -> Ask {
+  Ask {
+    compound: @compound,
+    max_start_wear: if @new { 0 } else { @max_start_wear.units },
+    laps: @laps,
+    wear: rate_of(compounds, @compound, @wear_per_lap) * @laps,
+  }
+}
+
+pub spec fn Stint.ask(self, compounds: [Compound]) -> Ask {
+  Ask {
+    compound: @compound,
+    max_start_wear: if @new { 0 } else { @max_start_wear.units },
+    laps: @laps,
+    wear: rate_of(compounds, @compound, @wear_per_lap) * @laps,
+  }
+}
+
+pub spec fn TireSet.limit(self, compounds: [Compound]) -> Int {
+  if @lap_limit is some(own) { return own }
+  at = position_of(compounds, @compound) else return 0
+  compounds[at].lap_limit
+}
+
+pub spec fn TireSet.wear_on_arrival(self, compounds: [Compound]) -> Int {
+  if @wear is some(own) { own.units } else { rate_of(compounds, @compound, none) * @laps_done }
+}
+
+pub spec fn HandBack.takes(self, compound: Name) -> Bool {
+  @compounds is not some(names) or names.has(compound)
+}
+
+spec fn rate_of(compounds: [Compound], compound: Name, own_rate: WearRate?) -> Int {
+  if own_rate is some(own) { return own.units }
+  at = position_of(compounds, compound) else return 0
+  compounds[at].wear_per_lap.units
+}
+
+pub spec fn position_of(compounds: [Compound], name: Str) -> Int? {
+  compounds.find_where(compound => compound.name == name)
+}
+
+pub spec fn is_listed(compounds: [Compound], name: Str) -> Bool {
+  position_of(compounds, name) is not none
+}
+
+pub spec fn are_distinct(names: [Name]) -> Bool {
+  every at in 0..names.size {
+    every earlier in 0..at { names[earlier] != names[at] }
+  }
+}
+
+pub spec fn Request.is_valid(self) -> Bool {
+  are_distinct(@compounds.map(compound => compound.name))
+    and are_distinct(@sets.map(set => set.name))
+    and are_distinct(@sessions.map(session => session.name))
+    and are_distinct(@race_plans.map(plan => plan.name))
+    and every set in @sets { set.is_valid(@compounds) }
+    and every session in @sessions { session.is_valid(@compounds) }
+    and every plan in @race_plans { plan.is_valid(@compounds) }
+}
+
+pub spec fn TireSet.is_valid(self, compounds: [Compound]) -> Bool {
+  is_listed(compounds, @compound)
+    and @laps_done <= @limit(compounds)
+    and @wear_on_arrival(compounds) <= 100_000
+    and (@laps_done == 0 or @wear_on_arrival(compounds) > 0)
+}
+
+pub spec fn Session.is_valid(self, compounds: [Compound]) -> Bool {
+  are_distinct(@runs.map(run => run.name))
+    and every run in @runs { is_listed(compounds, run.compound) }
+    and every due in @hand_backs { due.is_valid(compounds) }
+}
+
+pub spec fn HandBack.is_valid(self, compounds: [Compound]) -> Bool {
+  @compounds is not some(names) or every name in names { is_listed(compounds, name) }
+}
+
+pub spec fn RacePlan.is_valid(self, compounds: [Compound]) -> Bool {
+  @stints.size > 0 and every stint in @stints { is_listed(compounds, stint.compound) }
+}

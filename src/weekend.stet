@@ -1,5 +1,7 @@
 // A request that has been checked, with its defaults filled in and its runs in one timeline.
-import ./request { Laps, LapsDone, Percent, Rank, Request, SetCount, Wear }
+import ./request {
+  Ask, Laps, LapsDone, Percent, Rank, Request, SetCount, Wear, are_distinct, is_listed, position_of,
+}
 
 pub const worn_out: Percent = 100
 
@@ -45,6 +47,9 @@ pub Invalid is Shown {
 }
 
 pub fn Weekend.of(entered: Request) -> Weekend {
+  claim succeeds == entered.is_valid()
+  claim if succeeds { result.is_as_entered(entered) }
+
   compounds = entered.compounds
   check_unique("compound", compounds.map(compound => compound.name))
   check_unique("set", entered.sets.map(set => set.name))
@@ -53,9 +58,13 @@ pub fn Weekend.of(entered: Request) -> Weekend {
 
   var runs = List<Run>(), hand_backs = List<HandBack>()
   for at, session in entered.sessions {
+    invariant every done in 0..at { entered.sessions[done].is_valid(compounds) }
+    invariant has_runs_of(runs, entered, at)
+    invariant has_hand_backs_of(hand_backs, entered, at)
+
     check_unique("run of {session.name}", session.runs.map(run => run.name))
-    for run in session.runs { runs.push(run_of(compounds, run, at)) }
-    for due in session.hand_backs { hand_backs.push(hand_back_of(compounds, due, at)) }
+    runs += session.runs.map(run => run_of(compounds, run, at))
+    hand_backs += session.hand_backs.map(due => hand_back_of(compounds, due, at))
   }
 
   Weekend {
@@ -69,6 +78,8 @@ pub fn Weekend.of(entered: Request) -> Weekend {
 }
 
 fn check_unique(kind: Str, names: [request.Name]) {
+  claim succeeds == are_distinct(names)
+
   var seen = Set<Text>()
   for name in names {
     if not seen.add(name) { fail Invalid.repeated_name(kind, name) }
@@ -76,10 +87,16 @@ fn check_unique(kind: Str, names: [request.Name]) {
 }
 
 fn find_compound(compounds: [request.Compound], name: Str) -> Size {
+  claim succeeds == is_listed(compounds, name)
+  claim if succeeds { position_of(compounds, name) is some(at) and at == result }
+
   compounds.find_where(compound => compound.name == name) else fail Invalid.unknown_compound(name)
 }
 
 fn set_of(compounds: [request.Compound], set: request.TireSet) -> TireSet {
+  claim succeeds == set.is_valid(compounds)
+  claim if succeeds { result.is_as_entered(compounds, set) }
+
   compound = find_compound(compounds, set.compound)
   lap_limit = set.lap_limit else compounds[compound].lap_limit
   wear: Percent = set.wear else (compounds[compound].wear_per_lap * set.laps_done)
@@ -90,6 +107,9 @@ fn set_of(compounds: [request.Compound], set: request.TireSet) -> TireSet {
 }
 
 fn need_of(compounds: [request.Compound], stint: request.Stint) -> Need {
+  claim succeeds == is_listed(compounds, stint.compound)
+  claim if succeeds { result.is_as_entered(compounds, stint.ask(compounds)) }
+
   compound = find_compound(compounds, stint.compound)
   rate = stint.wear_per_lap else compounds[compound].wear_per_lap
   Need {
@@ -101,6 +121,9 @@ fn need_of(compounds: [request.Compound], stint: request.Stint) -> Need {
 }
 
 fn run_of(compounds: [request.Compound], run: request.Run, session: Size) -> Run {
+  claim succeeds == is_listed(compounds, run.compound)
+  claim if succeeds { result.is_as_entered(compounds, run, session) }
+
   stint = request.Stint {
     compound: run.compound,
     laps: run.laps,
@@ -114,6 +137,11 @@ fn run_of(compounds: [request.Compound], run: request.Run, session: Size) -> Run
 }
 
 fn hand_back_of(compounds: [request.Compound], due: request.HandBack, session: Size) -> HandBack {
+  claim succeeds == due.is_valid(compounds)
+  claim if succeeds and are_distinct(compounds.map(compound => compound.name)) {
+    result.is_as_entered(compounds, due, session)
+  }
+
   names = due.compounds else compounds.map(compound => compound.name)
   HandBack {
     after_session: session,
@@ -123,7 +151,130 @@ fn hand_back_of(compounds: [request.Compound], due: request.HandBack, session: S
 }
 
 fn plan_of(compounds: [request.Compound], plan: request.RacePlan) -> RacePlan {
+  claim succeeds == plan.is_valid(compounds)
+  claim if succeeds { result.is_as_entered(compounds, plan) }
+
   if plan.stints.is_empty() { fail Invalid.no_stints(plan.name) }
   stints = plan.stints.map(stint => need_of(compounds, stint))
   RacePlan { name: plan.name, is_protected: plan.protected, stints }
+}
+
+// The rest of this file says, for the prover, that a weekend has all that was entered, in the same
+// order, and nothing else.
+
+pub spec fn Weekend.is_as_entered(self, entered: Request) -> Bool {
+  compounds = entered.compounds
+  @compounds.size == compounds.size
+    and @sets.size == entered.sets.size
+    and @sessions.size == entered.sessions.size
+    and @plans.size == entered.race_plans.size
+    and every at, name in @compounds { name == compounds[at].name }
+    and every at, set in @sets { set.is_as_entered(compounds, entered.sets[at]) }
+    and every at, name in @sessions { name == entered.sessions[at].name }
+    and every at, plan in @plans { plan.is_as_entered(compounds, entered.race_plans[at]) }
+    and has_runs_of(@runs, entered, entered.sessions.size)
+    and has_hand_backs_of(@hand_backs, entered, entered.sessions.size)
+}
+
+pub spec fn has_runs_of(runs: [Run], entered: Request, session_count: Int) -> Bool {
+  require 0 <= session_count <= entered.sessions.size
+
+  runs.size == runs_before(entered, session_count) and every session in 0..session_count {
+    every at, run in entered.sessions[session].runs {
+      runs.get(runs_before(entered, session) + at) is some(kept)
+        and kept.is_as_entered(entered.compounds, run, session)
+    }
+  }
+}
+
+pub spec fn has_hand_backs_of(
+  hand_backs: [HandBack],
+  entered: Request,
+  session_count: Int,
+) -> Bool {
+  require 0 <= session_count <= entered.sessions.size
+
+  hand_backs.size == hand_backs_before(entered, session_count)
+    and every session in 0..session_count {
+      every at, due in entered.sessions[session].hand_backs {
+        hand_backs.get(hand_backs_before(entered, session) + at) is some(kept)
+          and kept.is_as_entered(entered.compounds, due, session)
+      }
+    }
+}
+
+pub spec fn runs_before(entered: Request, session: Int) -> Int {
+  require 0 <= session <= entered.sessions.size
+  claim result >= 0
+
+  if session == 0 { return 0 }
+  runs_before(entered, session - 1) + entered.sessions[session - 1].runs.size
+}
+
+pub spec fn hand_backs_before(entered: Request, session: Int) -> Int {
+  require 0 <= session <= entered.sessions.size
+  claim result >= 0
+
+  if session == 0 { return 0 }
+  hand_backs_before(entered, session - 1) + entered.sessions[session - 1].hand_backs.size
+}
+
+pub spec fn TireSet.is_as_entered(
+  self,
+  compounds: [request.Compound],
+  set: request.TireSet,
+) -> Bool {
+  @name == set.name
+    and is_named(compounds, @compound, set.compound)
+    and @lap_limit == set.limit(compounds)
+    and @laps_done == set.laps_done
+    and @wear.units == set.wear_on_arrival(compounds)
+}
+
+pub spec fn Need.is_as_entered(self, compounds: [request.Compound], ask: Ask) -> Bool {
+  is_named(compounds, @compound, ask.compound)
+    and @max_start_wear.units == ask.max_start_wear
+    and @laps == ask.laps
+    and @wear.units == ask.wear
+}
+
+pub spec fn Run.is_as_entered(
+  self,
+  compounds: [request.Compound],
+  run: request.Run,
+  session: Int,
+) -> Bool {
+  @name == run.name
+    and @session == session
+    and @rank == run.rank
+    and @is_required == run.required
+    and @need.is_as_entered(compounds, run.ask(compounds))
+}
+
+pub spec fn HandBack.is_as_entered(
+  self,
+  compounds: [request.Compound],
+  due: request.HandBack,
+  session: Int,
+) -> Bool {
+  @after_session == session
+    and @count == due.count
+    and every at, compound in compounds { @compounds.has(at) == due.takes(compound.name) }
+}
+
+pub spec fn RacePlan.is_as_entered(
+  self,
+  compounds: [request.Compound],
+  plan: request.RacePlan,
+) -> Bool {
+  @name == plan.name
+    and @is_protected == plan.protected
+    and @stints.size == plan.stints.size
+    and every at, need in @stints {
+      need.is_as_entered(compounds, plan.stints[at].ask(compounds))
+    }
+}
+
+spec fn is_named(compounds: [request.Compound], at: Int, name: Str) -> Bool {
+  0 <= at < compounds.size and compounds[at].name == name
 }

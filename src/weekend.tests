@@ -90,3 +90,11 @@ test "a value out of range, or a misspelled field, is refused with its place" {
   expect sample_with("max_start_wear", "max_wear") fails json.Error { .. }
   expect sample_with(`"protected": true,`, "") fails json.Error { .. }
 }
+
+test "each mistake has its own words" {
+  expect "{Invalid.unknown_compound("wet")}" == `no compound is named "wet"`
+  expect "{Invalid.already_over_limit("S1")}"
+    == `set "S1" is already past its lap limit or 100% wear`
+  expect "{Invalid.laps_without_wear("S1")}" == `set "S1" has done laps, so its wear can't be 0`
+  expect "{Invalid.no_stints("A")}" == `race plan "A" has no stints`
+}
