@@ -210,7 +210,7 @@ spec fn is_suitable(
     and wear + need.wear.units <= 100_000
 }
 
-spec fn laps_after(weekend: Weekend, run_sets: [Size?], set: Int, run_count: Int) -> Int {
+pub spec fn laps_after(weekend: Weekend, run_sets: [Size?], set: Int, run_count: Int) -> Int {
   require 0 <= set < weekend.sets.size,
     0 <= run_count <= weekend.runs.size,
     run_count <= run_sets.size
@@ -227,7 +227,7 @@ spec fn laps_after(weekend: Weekend, run_sets: [Size?], set: Int, run_count: Int
 }
 
 // This is in thousandths of a percent.
-spec fn wear_after(weekend: Weekend, run_sets: [Size?], set: Int, run_count: Int) -> Int {
+pub spec fn wear_after(weekend: Weekend, run_sets: [Size?], set: Int, run_count: Int) -> Int {
   require 0 <= set < weekend.sets.size,
     0 <= run_count <= weekend.runs.size,
     run_count <= run_sets.size

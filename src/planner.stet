@@ -55,13 +55,22 @@ pub Undecided is Shown {
   }
 }
 
-pub data Outcome {
-  allocation: Allocation,
-  refusals: List<Refusal?>,  // For each run.
-  is_exhaustive: Bool,       // False if the search gave up on any question.
+pub type Outcome {
+  pub readonly allocation: Allocation,
+  pub readonly refusals: List<Refusal?>,  // For each run.
+  pub readonly is_exhaustive: Bool,       // False if the search gave up on any question.
+}
+  claim explains_each_drop(@refusals, @allocation.assignment.run_sets)
+
+// Tests that each run has either a set or a reason why not.
+fn explains_each_drop(refusals: [Refusal?], run_sets: [Size?]) -> Bool {
+  refusals.size == run_sets.size
+    and every run, refusal in refusals { (refusal is none) != (run_sets[run] is none) }
 }
 
 pub fn allocate(weekend: Weekend, max_dead_ends: Size) -> Outcome {
+  claim if succeeds { result.allocation.weekend == weekend }
+
   var planner = Planner.new(weekend, max_dead_ends)
   planner.protect_plans()
   refusals = planner.admit_runs()
@@ -75,6 +84,10 @@ pub fn allocate(weekend: Weekend, max_dead_ends: Size) -> Outcome {
   }
 
   allocation = Allocation.of(weekend, assignment) else panic("the search's answer breaks a rule")
+  if not explains_each_drop(refusals, allocation.assignment.run_sets) {
+    panic("the runs without a set aren't the ones that were refused")
+  }
+
   Outcome { allocation, refusals, is_exhaustive: not planner.fitter.has_given_up }
 }
 

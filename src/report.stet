@@ -1,5 +1,5 @@
 // An allocation as the team reads it: by name, and set by set.
-import ./allocation { Allocation, Condition }
+import ./allocation { Allocation, Condition, laps_after, wear_after }
 import ./planner { Outcome, Refusal }
 import ./weekend { Need }
 
@@ -31,6 +31,8 @@ pub data Stint { set: Text, start: Condition, end: Condition }
 pub data DroppedRun { session: Text, run: Text, rank: Int, reason: Refusal }
 
 pub fn Report.of(outcome: Outcome) -> Report {
+  claim result.shows(outcome)
+
   made = outcome.allocation
   Report {
     sets: List.filled_by(made.weekend.sets.size, set => history(made, set)),
@@ -42,9 +44,16 @@ pub fn Report.of(outcome: Outcome) -> Report {
 }
 
 fn history(made: Allocation, set: Size) -> SetHistory {
+  claim result.shows(made, set)
+
   whole = made.weekend
   var outings = List<Outing>()
   for at, run in whole.runs {
+    spec done = positions_of(set, made.assignment.run_sets, at)
+
+    invariant outings.size == done.size
+    invariant every each, outing in outings { outing.shows(made, set, done[each]) }
+
     if made.assignment.run_sets[at] != set { continue }
     outings.push(Outing {
       session: whole.sessions[run.session],
@@ -71,8 +80,15 @@ fn session_of_hand_back(made: Allocation, at: Size) -> Text {
 }
 
 fn hand_back(made: Allocation, at: Size) -> HandBack {
+  claim result.shows(made, at)
+
   var sets = List<Text>()
   for set, given in made.assignment.handed_back_at {
+    spec done = positions_of(at, made.assignment.handed_back_at, set)
+
+    invariant sets.size == done.size
+    invariant every each, name in sets { name == made.weekend.sets[done[each]].name }
+
     if given == at { sets.push(made.weekend.sets[set].name) }
   }
 
@@ -80,6 +96,8 @@ fn hand_back(made: Allocation, at: Size) -> HandBack {
 }
 
 fn race_plan(made: Allocation, at: Size) -> RacePlan {
+  claim result.shows(made, at)
+
   plan = made.weekend.plans[at]
   stints = made.assignment.stint_sets[at].map(
     sets => List.filled_by(sets.size, each => stint(made, sets[each], plan.stints[each]))
@@ -88,14 +106,23 @@ fn race_plan(made: Allocation, at: Size) -> RacePlan {
 }
 
 fn stint(made: Allocation, set: Size, need: Need) -> Stint {
+  claim result.shows(made, set, need)
+
   start = made.condition_before(set, made.weekend.runs.size)
   Stint { set: made.weekend.sets[set].name, start, end: start.after(need) }
 }
 
 fn dropped_runs(outcome: Outcome) -> List<DroppedRun> {
+  claim shows_drops(result, outcome)
+
   whole = outcome.allocation.weekend
   var dropped = List<DroppedRun>()
   for at, run in whole.runs {
+    spec done = positions_of(none, outcome.allocation.assignment.run_sets, at)
+
+    invariant dropped.size == done.size
+    invariant every each, shown in dropped { shown.shows(outcome, done[each]) }
+
     reason = outcome.refusals[at] else continue
     dropped.push(DroppedRun {
       session: whole.sessions[run.session],
@@ -106,4 +133,98 @@ fn dropped_runs(outcome: Outcome) -> List<DroppedRun> {
   }
 
   dropped
+}
+
+// The rest of this file says, for the prover, that a report shows all of an allocation and nothing
+// else.
+
+pub spec fn Report.shows(self, outcome: Outcome) -> Bool {
+  made = outcome.allocation
+  @sets.size == made.weekend.sets.size
+    and @hand_backs.size == made.weekend.hand_backs.size
+    and @race_plans.size == made.weekend.plans.size
+    and every at, set in @sets { set.shows(made, at) }
+    and every at, due in @hand_backs { due.shows(made, at) }
+    and every at, plan in @race_plans { plan.shows(made, at) }
+    and shows_drops(@dropped, outcome)
+    and @is_exhaustive == outcome.is_exhaustive
+}
+
+pub spec fn SetHistory.shows(self, made: Allocation, at: Size) -> Bool {
+  whole = made.weekend
+  set = whole.sets.get(at) else return false
+  runs = positions_of(at, made.assignment.run_sets, whole.runs.size)
+  @name == set.name
+    and whole.compounds.get(set.compound) == @compound
+    and @lap_limit == set.lap_limit
+    and @outings.size == runs.size
+    and every each, outing in @outings { outing.shows(made, at, runs[each]) }
+    and is_condition(@end, made, at, whole.runs.size)
+    and (@handed_back_after is none) == (made.assignment.handed_back_at[at] is none)
+    and if made.assignment.handed_back_at[at] is some(due) {
+      @handed_back_after == whole.sessions.get(whole.hand_backs[due].after_session)
+    }
+}
+
+pub spec fn Outing.shows(self, made: Allocation, set: Int, at: Int) -> Bool {
+  run = made.weekend.runs.get(at) else return false
+  made.weekend.sessions.get(run.session) == @session
+    and @run == run.name
+    and is_condition(@start, made, set, at)
+    and is_condition(@end, made, set, at + 1)
+}
+
+pub spec fn HandBack.shows(self, made: Allocation, at: Size) -> Bool {
+  due = made.weekend.hand_backs.get(at) else return false
+  sets = positions_of(at, made.assignment.handed_back_at, made.weekend.sets.size)
+  made.weekend.sessions.get(due.after_session) == @after_session
+    and @sets.size == sets.size
+    and every each, name in @sets { name == made.weekend.sets[sets[each]].name }
+}
+
+pub spec fn RacePlan.shows(self, made: Allocation, at: Int) -> Bool {
+  plan = made.weekend.plans.get(at) else return false
+  if @name != plan.name or @is_protected != plan.is_protected { return false }
+  sets = made.assignment.stint_sets[at] else return @stints is none
+  @stints is some(stints)
+    and stints.size == sets.size
+    and every each, shown in stints { shown.shows(made, sets[each], plan.stints[each]) }
+}
+
+pub spec fn Stint.shows(self, made: Allocation, set: Int, need: Need) -> Bool {
+  is_condition(@start, made, set, made.weekend.runs.size)
+    and @set == made.weekend.sets[set].name
+    and @end.laps == @start.laps + need.laps
+    and @end.wear.units == @start.wear.units + need.wear.units
+}
+
+pub spec fn shows_drops(dropped: [DroppedRun], outcome: Outcome) -> Bool {
+  made = outcome.allocation
+  runs = positions_of(none, made.assignment.run_sets, made.weekend.runs.size)
+  dropped.size == runs.size and every each, run in dropped { run.shows(outcome, runs[each]) }
+}
+
+pub spec fn DroppedRun.shows(self, outcome: Outcome, at: Int) -> Bool {
+  run = outcome.allocation.weekend.runs.get(at) else return false
+  outcome.allocation.weekend.sessions.get(run.session) == @session
+    and @run == run.name
+    and @rank == run.rank
+    and outcome.refusals[at] == @reason
+}
+
+pub spec fn is_condition(shown: Condition, made: Allocation, set: Int, run_count: Int) -> Bool {
+  0 <= set < made.weekend.sets.size
+    and 0 <= run_count <= made.weekend.runs.size
+    and shown.laps == laps_after(made.weekend, made.assignment.run_sets, set, run_count)
+    and shown.wear.units == wear_after(made.weekend, made.assignment.run_sets, set, run_count)
+}
+
+// Lists where `wanted` is among the first `count` entries, in order.
+pub spec fn positions_of(wanted: Size?, entries: [Size?], count: Int) -> [Int] {
+  require 0 <= count <= entries.size
+  claim every at in result { 0 <= at < count and entries[at] == wanted }
+
+  if count == 0 { return [] }
+  earlier = positions_of(wanted, entries, count - 1)
+  if entries[count - 1] == wanted { earlier + [count - 1] } else { earlier }
 }
