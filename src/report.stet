@@ -223,6 +223,10 @@ pub spec fn is_condition(shown: Condition, made: Allocation, set: Int, run_count
 pub spec fn positions_of(wanted: Size?, entries: [Size?], count: Int) -> [Int] {
   require 0 <= count <= entries.size
   claim every at in result { 0 <= at < count and entries[at] == wanted }
+  claim every at in 0..count { entries[at] != wanted or result.has(at) }
+  claim every later in 0..result.size {
+    every each in 0..later { result[each] < result[later] }
+  }
 
   if count == 0 { return [] }
   earlier = positions_of(wanted, entries, count - 1)

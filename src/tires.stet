@@ -1,5 +1,6 @@
 // The library's entry point. It divides a car's tire sets among a weekend's runs and race plans.
 import ./planner
+import ./promises
 import ./report { Report }
 import ./request { Request }
 import ./weekend { Weekend }
@@ -13,5 +14,18 @@ pub const default_max_dead_ends = 100_000
 // `max_dead_ends`. If that was about something that can't be dropped, this fails with
 // `planner.Undecided`. Otherwise the report's `is_exhaustive` is false.
 pub fn allocate(entered: Request, max_dead_ends: Size = default_max_dead_ends) -> Report {
-  Report.of(planner.allocate(Weekend.of(entered), max_dead_ends))
+  claim (fails weekend.Invalid) == not entered.is_valid()
+  claim if succeeds {
+    any checked: planner.Outcome { promises.is_faithful(entered, checked, result) }
+  }
+
+  claim if succeeds { promises.surrendered_sets_never_run(entered, result) }
+  claim if succeeds { promises.hand_backs_are_exact(entered, result) }
+  claim if succeeds { promises.no_set_goes_back_twice(result) }
+
+  outcome = planner.allocate(Weekend.of(entered), max_dead_ends)
+  shown = Report.of(outcome)
+  proof promises.keeps_surrendered_sets_out(entered, outcome, shown)
+  proof promises.keeps_hand_backs(entered, outcome, shown)
+  shown
 }
