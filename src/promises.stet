@@ -65,3 +65,105 @@ pub spec fn no_set_goes_back_twice(shown: Report) -> Bool {
     }
   }
 }
+
+// The report has the team's sets, with the compounds and limits that were entered. Each starts as
+// it arrived, and its laps and wear carry on from one outing to the next.
+pub spec fn histories_are_unbroken(entered: Request, shown: Report) -> Bool {
+  shown.sets.size == entered.sets.size
+    and every at, history in shown.sets { is_history_of(entered, history, entered.sets[at]) }
+}
+
+spec fn is_history_of(entered: Request, history: SetHistory, set: request.TireSet) -> Bool {
+  history.name == set.name
+    and history.compound == set.compound
+    and history.lap_limit == set.limit(entered.compounds)
+    and after_outings(history, 0).laps == set.laps_done
+    and after_outings(history, 0).wear.units == set.wear_on_arrival(entered.compounds)
+    and every at, outing in history.outings { outing.end == after_outings(history, at + 1) }
+}
+
+spec fn after_outings(history: SetHistory, count: Int) -> Condition {
+  if history.outings.get(count) is some(next) { next.start } else { history.end }
+}
+
+// Each outing is a run that was entered, on a set that suits it.
+pub spec fn outings_are_as_asked(entered: Request, shown: Report) -> Bool {
+  every set in shown.sets {
+    every outing in set.outings { was_asked_for(entered, set, outing) }
+  }
+}
+
+spec fn was_asked_for(entered: Request, set: SetHistory, outing: report.Outing) -> Bool {
+  any session in entered.sessions {
+    session.name == outing.session and any run in session.runs {
+      run.name == outing.run and suits(set, outing.start, outing.end, run.ask(entered.compounds))
+    }
+  }
+}
+
+spec fn suits(set: SetHistory, start: Condition, end: Condition, ask: Ask) -> Bool {
+  set.compound == ask.compound
+    and start.wear.units <= ask.max_start_wear
+    and end.laps == start.laps + ask.laps
+    and end.wear.units == start.wear.units + ask.wear
+    and is_within_limits(set, end)
+}
+
+spec fn is_within_limits(set: SetHistory, condition: Condition) -> Bool {
+  condition.laps <= set.lap_limit and condition.wear <= 100
+}
+
+// `suits` covers each outing and stint, and this covers the sets that never run too.
+pub spec fn no_set_is_overused(shown: Report) -> Bool {
+  every set in shown.sets { is_within_limits(set, set.end) }
+}
+
+// Every protected plan has tires. A plan that has them has a different set for each stint, which
+// suits it in the state that the sessions leave it in.
+pub spec fn plans_have_tires(entered: Request, shown: Report) -> Bool {
+  shown.race_plans.size == entered.race_plans.size and every at, plan in entered.race_plans {
+    is_plan_served(entered, shown, plan, shown.race_plans[at])
+  }
+}
+
+spec fn is_plan_served(
+  entered: Request,
+  shown: Report,
+  plan: request.RacePlan,
+  given: report.RacePlan,
+) -> Bool {
+  if given.name != plan.name or given.is_protected != plan.protected { return false }
+  stints = given.stints else return not plan.protected
+  stints.size == plan.stints.size and every at, stint in stints {
+    can_race(shown, stint, plan.stints[at].ask(entered.compounds))
+      and every earlier in 0..at { stints[earlier].set != stint.set }
+  }
+}
+
+spec fn can_race(shown: Report, stint: report.Stint, ask: Ask) -> Bool {
+  any set in shown.sets {
+    set.name == stint.set and stint.start == set.end and suits(set, stint.start, stint.end, ask)
+  }
+}
+
+// Each run that was entered is either driven or listed as dropped, and a required one is driven.
+pub spec fn no_run_is_lost(entered: Request, shown: Report) -> Bool {
+  every session in entered.sessions {
+    every run in session.runs { is_accounted_for(shown, session.name, run) }
+  }
+}
+
+spec fn is_accounted_for(shown: Report, session: Text, run: request.Run) -> Bool {
+  is_driven(shown, session, run.name) != is_dropped(shown, session, run.name)
+    and if run.required { is_driven(shown, session, run.name) }
+}
+
+spec fn is_driven(shown: Report, session: Text, run: Text) -> Bool {
+  any set in shown.sets {
+    any outing in set.outings { outing.session == session and outing.run == run }
+  }
+}
+
+spec fn is_dropped(shown: Report, session: Text, run: Text) -> Bool {
+  any dropped in shown.dropped { dropped.session == session and dropped.run == run }
+}

@@ -22,10 +22,19 @@ pub fn allocate(entered: Request, max_dead_ends: Size = default_max_dead_ends) -
   claim if succeeds { promises.surrendered_sets_never_run(entered, result) }
   claim if succeeds { promises.hand_backs_are_exact(entered, result) }
   claim if succeeds { promises.no_set_goes_back_twice(result) }
+  claim if succeeds { promises.histories_are_unbroken(entered, result) }
+  claim if succeeds { promises.outings_are_as_asked(entered, result) }
+  claim if succeeds { promises.no_set_is_overused(result) }
+  claim if succeeds { promises.plans_have_tires(entered, result) }
+  claim if succeeds { promises.no_run_is_lost(entered, result) }
 
   outcome = planner.allocate(Weekend.of(entered), max_dead_ends)
   shown = Report.of(outcome)
   proof promises.keeps_surrendered_sets_out(entered, outcome, shown)
   proof promises.keeps_hand_backs(entered, outcome, shown)
+  proof promises.keeps_histories(entered, outcome, shown)
+  proof promises.keeps_outings(entered, outcome, shown)
+  proof promises.keeps_plans(entered, outcome, shown)
+  proof promises.keeps_runs(entered, outcome, shown)
   shown
 }

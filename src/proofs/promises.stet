@@ -42,3 +42,125 @@ proof fn counts_positions(wanted: Size, entries: [Size?], count: Int) {
   claim positions_of(wanted, entries, count).size
     == entries[..count].count(given => given == wanted)
 }
+
+pub proof fn keeps_histories(entered: Request, outcome: Outcome, shown: Report) {
+  require is_faithful(entered, outcome, shown)
+  claim histories_are_unbroken(entered, shown)
+  claim no_set_is_overused(shown)
+
+  made = outcome.allocation
+  prove every at, history in shown.sets { is_history_of(entered, history, entered.sets[at]) } by {
+    rests_between_outings(made, at, made.weekend.runs.size)
+  }
+
+  prove every at, set in shown.sets { is_within_limits(set, set.end) } by {
+    allocation.no_set_is_overused(made, at, made.weekend.runs.size)
+  }
+}
+
+spec fn is_unchanged(made: Allocation, set: Size, from: Int, to: Int) -> Bool {
+  whole = made.weekend
+  run_sets = made.assignment.run_sets
+  set < whole.sets.size
+    and 0 <= from <= to <= whole.runs.size
+    and laps_after(whole, run_sets, set, from) == laps_after(whole, run_sets, set, to)
+    and wear_after(whole, run_sets, set, from) == wear_after(whole, run_sets, set, to)
+}
+
+proof fn rests_between_outings(made: Allocation, set: Size, count: Int) {
+  require set < made.weekend.sets.size, 0 <= count <= made.weekend.runs.size
+
+  spec runs = positions_of(set, made.assignment.run_sets, count)
+  claim is_unchanged(made, set, 0, runs.get(0) else count)
+  claim every at, run in runs {
+    is_unchanged(made, set, run + 1, runs.get(at + 1) else count)
+  }
+
+  if count > 0 { rests_between_outings(made, set, count - 1) }
+}
+
+pub proof fn keeps_plans(entered: Request, outcome: Outcome, shown: Report) {
+  require is_faithful(entered, outcome, shown)
+  claim plans_have_tires(entered, shown)
+}
+
+// Tests that the weekend's run is the one at its place in its session.
+spec fn has_source(entered: Request, whole: Weekend, at: Int) -> Bool {
+  run = whole.runs.get(at) else return false
+  session = entered.sessions.get(run.session) else return false
+  source = session.runs.get(at - runs_before(entered, run.session)) else return false
+  run.is_as_entered(entered.compounds, source, run.session)
+}
+
+proof fn finds_source(entered: Request, whole: Weekend, at: Int, session_count: Int) {
+  require whole.is_as_entered(entered), 0 <= session_count <= entered.sessions.size
+  require 0 <= at < runs_before(entered, session_count)
+  claim has_source(entered, whole, at)
+
+  last = session_count - 1
+  if at < runs_before(entered, last) {
+    finds_source(entered, whole, at, last)
+  } else {
+    source = entered.sessions[last].runs[at - runs_before(entered, last)]
+    prove whole.runs[at].is_as_entered(entered.compounds, source, last)
+  }
+}
+
+proof fn runs_have_sources(entered: Request, whole: Weekend) {
+  require whole.is_as_entered(entered)
+  claim every at in 0..whole.runs.size { has_source(entered, whole, at) } by {
+    finds_source(entered, whole, at, entered.sessions.size)
+  }
+}
+
+pub proof fn keeps_outings(entered: Request, outcome: Outcome, shown: Report) {
+  require is_faithful(entered, outcome, shown)
+  claim outings_are_as_asked(entered, shown)
+
+  runs_have_sources(entered, outcome.allocation.weekend)
+}
+
+proof fn run_names_differ(entered: Request, whole: Weekend) {
+  require entered.is_valid(), whole.is_as_entered(entered)
+  claim every a, one in whole.runs {
+    every b, other in whole.runs {
+      a == b
+        or one.name != other.name
+        or whole.sessions.get(one.session) != whole.sessions.get(other.session)
+    }
+  }
+
+  names_differ(entered, whole)
+  runs_have_sources(entered, whole)
+}
+
+proof fn shows_run(entered: Request, outcome: Outcome, shown: Report, at: Int, session: Text) {
+  spec whole = outcome.allocation.weekend
+  spec run_sets = outcome.allocation.assignment.run_sets
+
+  require is_faithful(entered, outcome, shown), 0 <= at < whole.runs.size
+  require whole.sessions.get(whole.runs[at].session) == session
+
+  claim is_driven(shown, session, whole.runs[at].name) == (run_sets[at] is not none)
+  claim is_dropped(shown, session, whole.runs[at].name) == (run_sets[at] is none)
+
+  run_names_differ(entered, whole)
+  if positions_of(run_sets[at], run_sets, whole.runs.size).find(at) is some(slot) {
+    if run_sets[at] is some(set) {
+      prove shown.sets[set].outings[slot].shows(outcome.allocation, set, at)
+    } else {
+      prove shown.dropped[slot].shows(outcome, at)
+    }
+  }
+}
+
+pub proof fn keeps_runs(entered: Request, outcome: Outcome, shown: Report) {
+  require is_faithful(entered, outcome, shown)
+  claim no_run_is_lost(entered, shown)
+
+  prove every at, session in entered.sessions {
+    every each, run in session.runs { is_accounted_for(shown, session.name, run) }
+  } by {
+    shows_run(entered, outcome, shown, runs_before(entered, at) + each, session.name)
+  }
+}
