@@ -80,6 +80,14 @@ fn random_need(edit rng: random.Rng) -> Need {
   made
 }
 
+// Returns whether the jobs could be packed.
+fn compare_with_plain(sets: [TireSet], jobs: [Job]) -> Bool {
+  var budget = Budget { dead_ends: 1_000_000 }, loads = List.filled(sets.size, Load())
+  expected = packs_plainly(sets, edit loads, jobs)
+  expect (pack(sets, jobs, edit budget) is not none) == expected
+  expected
+}
+
 test "the shortcuts never change the answer on tight packings" {
   set_time_limit(120s)
   var rng = random.new(1), packed = 0
@@ -95,13 +103,30 @@ test "the shortcuts never change the answer on tight packings" {
     for at in 0..rng.between(0, 3) { jobs.push(:stint(rng.below(2), at, random_need(edit rng))) }
     for _ in 0..rng.between(0, 2) { jobs.push(:hand_back(rng.between(2, run_count))) }
 
-    var budget = Budget { dead_ends: 1_000_000 }, loads = List.filled(sets.size, Load())
-    expected = packs_plainly(sets, edit loads, jobs)
-    expect (pack(sets, jobs, edit budget) is not none) == expected
-    if expected { packed += 1 }
+    if compare_with_plain(sets, jobs) { packed += 1 }
   }
 
   expect 500 <= packed <= 1500
+}
+
+// The lap limits lie on both sides of 63, where a Room changes how it counts.
+test "nor do they when several plans have equal stints, on sets that last longer" {
+  set_time_limit(120s)
+  needs = [20, 21, 22, 42].map(laps => Need { ..need(Laps(laps)), wear: 1 })
+  var rng = random.new(2), packed = 0
+  for _ in 0..1000 {
+    var sets = new_sets(3)
+    for edit set in sets { set.lap_limit = rng.between(60, 66) }
+
+    var jobs = List.filled_by(rng.between(2, 4), time => Job.run(time, needs[rng.below(4)]))
+    for at in 0..rng.between(3, 6) {
+      jobs.push(:stint(rng.below(3), at, needs[rng.between(2, 3)]))
+    }
+
+    if compare_with_plain(sets, jobs) { packed += 1 }
+  }
+
+  expect 250 <= packed <= 750
 }
 
 test "equal runs are alike, unless a picky run or a hand-back comes between them" {
