@@ -137,3 +137,10 @@ test "equal runs are alike, unless a picky run or a hand-back comes between them
   expect not are_alike(first, last, [first, :hand_back(2), last])
   expect not are_alike(:run(0, need(5, 0)), :run(1, need(5, 0)), [])
 }
+
+test "equal stints are alike only within one plan" {
+  (plan, other_plan) = (Size(each(0..3)), Size(each(0..3)))
+  first = Job.stint(plan, 0, need(5))
+  expect are_alike(first, :stint(other_plan, 1, need(5)), []) == (plan == other_plan)
+  expect not are_alike(first, :stint(other_plan, 1, need(6)), [])
+}
