@@ -1,5 +1,4 @@
-// What `tires.allocate` promises, for the prover. These read only the request and the report, and
-// match things by name as the team would, so no slip in the steps between can change them.
+// What `tires.allocate` promises, for the prover.
 part proofs/promises
 
 import ./allocation { Allocation, Condition, laps_after, wear_after }
@@ -7,6 +6,14 @@ import ./planner { Outcome }
 import ./report { Report, SetHistory, positions_of }
 import ./request { Ask, Request }
 import ./weekend { Weekend, hand_backs_before, runs_before }
+
+// The report shows a checked allocation of the weekend that was entered.
+pub spec fn is_faithful(entered: Request, outcome: Outcome, shown: Report) -> Bool {
+  entered.is_valid() and outcome.allocation.weekend.is_as_entered(entered) and shown.shows(outcome)
+}
+
+// The others follow from that. They read only the request and the report, and match things by name
+// as the team would, so no slip in the steps between can change them.
 
 // A set that's in a hand-back is in no later session, and no race plan.
 pub spec fn surrendered_sets_never_run(entered: Request, shown: Report) -> Bool {

@@ -121,6 +121,8 @@ fn dropped_runs(outcome: Outcome) -> List<DroppedRun> {
     spec done = positions_of(none, outcome.allocation.assignment.run_sets, at)
 
     invariant dropped.size == done.size
+
+    // The runs with a refusal are the ones without a set, by the claim on Outcome.
     invariant every each, shown in dropped { shown.shows(outcome, done[each]) }
 
     reason = outcome.refusals[at] else continue

@@ -60,6 +60,8 @@ pub fn Weekend.of(entered: Request) -> Weekend {
   for at, session in entered.sessions {
     invariant every done in 0..at { entered.sessions[done].is_valid(compounds) }
     invariant has_runs_of(runs, entered, at)
+
+    // Like the runs, the hand-backs so far are those of the sessions that are done.
     invariant has_hand_backs_of(hand_backs, entered, at)
 
     check_unique("run of {session.name}", session.runs.map(run => run.name))

@@ -1,10 +1,6 @@
 // Why the promises follow from the claims on Weekend, Allocation and Report.
 part of promises
 
-pub spec fn is_faithful(entered: Request, outcome: Outcome, shown: Report) -> Bool {
-  entered.is_valid() and outcome.allocation.weekend.is_as_entered(entered) and shown.shows(outcome)
-}
-
 proof fn names_differ(entered: Request, whole: Weekend) {
   require entered.is_valid(), whole.is_as_entered(entered)
   claim every a, one in whole.sets {
@@ -67,6 +63,7 @@ spec fn is_unchanged(made: Allocation, set: Size, from: Int, to: Int) -> Bool {
     and wear_after(whole, run_sets, set, from) == wear_after(whole, run_sets, set, to)
 }
 
+// A set doesn't change before its first run, or between one of its runs and the next.
 proof fn rests_between_outings(made: Allocation, set: Size, count: Int) {
   require set < made.weekend.sets.size, 0 <= count <= made.weekend.runs.size
 
@@ -98,12 +95,7 @@ proof fn finds_source(entered: Request, whole: Weekend, at: Int, session_count: 
   claim has_source(entered, whole, at)
 
   last = session_count - 1
-  if at < runs_before(entered, last) {
-    finds_source(entered, whole, at, last)
-  } else {
-    source = entered.sessions[last].runs[at - runs_before(entered, last)]
-    prove whole.runs[at].is_as_entered(entered.compounds, source, last)
-  }
+  if at < runs_before(entered, last) { finds_source(entered, whole, at, last) }
 }
 
 proof fn runs_have_sources(entered: Request, whole: Weekend) {
@@ -120,6 +112,7 @@ pub proof fn keeps_outings(entered: Request, outcome: Outcome, shown: Report) {
   runs_have_sources(entered, outcome.allocation.weekend)
 }
 
+// A session's name and a run's name pick out one run.
 proof fn run_names_differ(entered: Request, whole: Weekend) {
   require entered.is_valid(), whole.is_as_entered(entered)
   claim every a, one in whole.runs {
@@ -149,6 +142,7 @@ proof fn shows_run(entered: Request, outcome: Outcome, shown: Report, at: Int, s
     if run_sets[at] is some(set) {
       prove shown.sets[set].outings[slot].shows(outcome.allocation, set, at)
     } else {
+      // A run with no set has the same place among the dropped ones.
       prove shown.dropped[slot].shows(outcome, at)
     }
   }
