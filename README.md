@@ -67,9 +67,12 @@ Of the sets that this leaves free, the most worn are handed back.
 
 Fitting runs onto sets is bin packing, so the search gives up on a question after
 `--max-dead-ends` (100,000 by default). The report then says so, and marks any run that was dropped
-for that reason. Generated weekends of 13 sets and 20 runs took under 0.2 s and never gave up. With
-30 runs, 3 in 80 did. One of 100 sets and 150 runs took 20 s, and gave up only on fresher tires,
-other plans or a drop's reason. Over a dozen separate hand-backs can also exhaust it.
+for that reason. If a run is known not to fit, but the search gave up on why, the report says that
+and blames nothing.
+
+Generated weekends of 13 sets and 20 runs took under 0.2 s and never gave up. With 30 runs, 3 in 80
+did. One of 100 sets and 150 runs took 20 s, and gave up only on fresher tires, other plans or a
+drop's reason. Over a dozen separate hand-backs can also exhaust it.
 
 ## As a library
 
@@ -89,17 +92,41 @@ fn main() {
 
 ## What's proved, and what's tested
 
-These rules are **checked on every call**, and the program stops rather than report an allocation
-that breaks one. That check (src/allocation.stet) is **proved** to accept exactly the allocations
-that obey them.
+### Checked on every call, by a proved check
 
-- A set that was handed back is in no later run and no race plan.
-- Each hand-back has exactly its count, of the compounds that it takes.
+The search isn't proved. Its answer is checked on every call, and the program stops rather than
+report one that breaks a rule. It's **proved** that every report which `tires.allocate` returns keeps
+these rules, at any limit on dead ends. They're stated in [src/promises.stet](src/promises.stet), in
+terms of the request as it was entered and the report as it's returned.
+
+- A set that was handed back is in no later session and no race plan.
+- Each hand-back has exactly its count, of the compounds that it takes, and no set goes back twice.
 - No set passes its lap limit or 100% wear, in the sessions or in any plan that has tires.
 - Every protected plan has a different, suitable set for each stint.
-- Every run that goes ahead has a suitable set, and no required run is dropped.
+- Every run is either driven on a suitable set or listed as dropped, and no required run is dropped.
+- A set's laps and wear start as it arrived, and grow by just what each of its runs adds.
 
-The rest is **only tested**. That the search finds an allocation whenever there is one, follows the
-order above, and is reported faithfully is compared with a model that tries every allocation of
-small weekends. Reading the request, the reason given for a drop, the choice of the most worn sets
-and the printed text have example tests.
+### Also proved
+
+- A request is refused as invalid exactly when it repeats a name, names an unknown compound, has a
+  set that's past a limit or has laps and no wear, or has a plan with no stints.
+- The weekend that's searched and checked has the limits, counts, ranks and marks that were entered.
+- The check accepts every allocation that obeys the rules.
+- The report shows all of the allocation that was checked, and nothing else.
+
+The proofs start at a `Request` and stop at a `Report`. They don't say that a call returns, or that
+its allocation is a good one: a search that dropped every optional run would meet them.
+
+### Only tested
+
+| What | How |
+|-|-|
+| An allocation is found whenever there is one, and follows the order above | Against a model that tries every allocation, on 2,000 fixed weekends and on generated ones. They have 2 to 5 compounds, and up to 8 sets and 9 runs |
+| A run is dropped only if it can't fit, or else the report says that the search gave up | Against that model, at the default limit, and at each from 0 to 99 until the search stops giving up |
+| The reason for a drop, or for an impossible weekend, is true | The same |
+| The most worn free sets are handed back | Against every other choice, on drawn weekends of up to 20 sets |
+| The packing's shortcuts lose no answer | Against a plain search, on 3,000 packings of three sets |
+| The JSON is read, and the report printed, faithfully | By examples, and by scripts that act out what the built program prints for a grand prix and for 300 runs. They need Python 3 |
+
+Weekends of a real size are too large for the model. Their reports are acted out, but nothing checks
+that they're the best, or that their reasons are true.
