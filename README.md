@@ -124,9 +124,10 @@ its allocation is a good one: a search that dropped every optional run would mee
 | An allocation is found whenever there is one, and follows the order above | Against a model that tries every allocation, on 2,000 fixed weekends and on generated ones. They have 2 to 5 compounds, and up to 8 sets and 9 runs |
 | A run is dropped only if it can't fit, or else the report says that the search gave up | Against that model, at the default limit, and at each from 0 to 99 until the search stops giving up |
 | The reason for a drop, or for an impossible weekend, is true | The same |
+| The same three hold at a real size | On 100 fixed weekends of 13 to 20 sets and 12 to 28 runs, at the default limit. A plain search confirms that nothing which was refused would fit |
 | The most worn free sets are handed back | Against every other choice, on drawn weekends of up to 20 sets |
 | The packing's shortcuts lose no answer | Against a plain search, on 3,000 packings of three sets |
 | The JSON is read, and the report printed, faithfully | By examples, and by scripts that act out what the built program prints for a grand prix and for 300 runs. They need Python 3 |
 
-Weekends of a real size are too large for the model. Their reports are acted out, but nothing checks
-that they're the best, or that their reasons are true.
+Larger weekends' reports are acted out, but nothing checks that they're the best, or that their
+reasons are true.
