@@ -137,3 +137,20 @@ test "a plan that isn't protected steers the hand-back, but gives way to a run" 
   expect lost.allocation.assignment
     == Assignment { run_sets: [0], stint_sets: [none], handed_back_at: [0, none] }
 }
+
+// No two sets are alike, and three go back after each session's one short run.
+fn used_sets(names: Str, take stints: List<request.Stint>) -> Request {
+  sessions = List.filled_by(4, at => session("FP{at}", [soft_run("run", 1, 2)], hand_back: 3))
+  var entered = sample_request(names, sessions, [race_plan("A", stints)])
+  for at in 0..entered.sets.size { entered.sets[at].laps_done = at }
+  entered
+}
+
+test "the hand-backs don't use up the search when the sets differ in wear" {
+  softs = "S1 S2 S3 S4 S5 S6 S7 S8 S9 S10 S11 S12"
+  roomy = Weekend.of(used_sets("{softs} H1 H2", [stint("soft", 5)]))
+  expect allocate(roomy, 100_000).is_exhaustive
+
+  one_short = Weekend.of(used_sets("{softs} S13", [stint("soft", 5), stint("soft", 5)]))
+  expect allocate(one_short, 100_000) fails Impossible.protected_plan("A")
+}
