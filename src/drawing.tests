@@ -26,6 +26,39 @@ pub fn random_request(shape: Shape, seed: u64) -> Request {
   Request { compounds, sets, sessions, race_plans }
 }
 
+// A light weekend is easy to do by hand: it has six runs, and 12 to 24 sets. But most of those
+// differ in wear, and the hand-backs take most of them, or a few more than there are.
+pub fn light_request(compound_count: Size, session_count: Size, seed: u64) -> Request {
+  compounds = all_compounds(:real).first_items(compound_count)
+  var draw = Draw {
+    shape: :real,
+    rng: random.new(seed),
+    compounds: compounds.map(compound => compound.name),
+  }
+
+  sets = List.filled_by(draw.count((12, 24)), at => TireSet {
+    name: "set {at}",
+    compound: draw.compound(),
+    laps_done: draw.count((0, 12)),
+  })
+
+  var sessions = List.filled_by(session_count, at => Session {
+    name: "session {at}",
+    hand_backs: [HandBack { ..draw.hand_back(), count: 0 }],
+  })
+
+  for at in 0..6 {
+    sessions[draw.rng.below(session_count)].runs.push(draw.run("run {at}"))
+  }
+
+  for _ in 0..sets.size + draw.count((-8, 1)) {
+    sessions[draw.rng.below(session_count)].hand_backs[0].count += 1
+  }
+
+  race_plans = List.filled_by(draw.count((0, 2)), at => draw.plan("plan {at}"))
+  Request { compounds, sets, sessions, race_plans }
+}
+
 fn all_compounds(shape: Shape) -> List<Compound> {
   [("soft", 8, 10), ("hard", 10, 5), ("medium", 9, 8), ("intermediate", 7, 15), ("wet", 6, 12)].map(
     ((name, lap_limit, rate)) => Compound {

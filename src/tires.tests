@@ -1,6 +1,6 @@
 import ./acting { act_out }
 import ./allocation { Condition }
-import ./drawing { random_request }
+import ./drawing { light_request, random_request }
 import ./report { DroppedRun, HandBack, Outing, RacePlan, SetHistory, Stint }
 import ./samples { race_plan, sample_request, session, soft_run, stint }
 
@@ -72,4 +72,24 @@ test "a report of a real size can be acted out, however soon the search gives up
   }
 
   expect reported == 40
+}
+
+// Returns whether the weekend has an allocation.
+fn check_is_decided(entered: Request) -> Bool {
+  shown = allocate(entered) catch planner.Impossible(why) {
+    expect why is not :required_run(_, _, :unexplained)
+    return false
+  }
+
+  _ = act_out(entered, shown)
+  expect shown.is_exhaustive
+  true
+}
+
+test "the search never gives up on a light weekend" {
+  set_time_limit(120s)
+  compound_count = Size(each(1, 2))
+  is_possible =
+    List.filled_by(100, seed => check_is_decided(light_request(compound_count, 4, u64(seed))))
+  expect 25 <= is_possible.count(each => each) <= 75
 }
