@@ -39,8 +39,9 @@ type Counts = List<Int>
 type Stock {
   ids: List<Size>,
   sets: List<TireSet>,
-  // Most questions leave most compounds as they were, so each packing is remembered.
-  packings: Map<List<Job>, List<Load>?> = Map(),
+  // Most questions leave most compounds as they were, so each packing is remembered, by its jobs
+  // and then by its due times.
+  packings: Map<List<Job>, Map<List<Size>, List<Load>?>> = Map(),
 }
 
 pub type Fitter {
@@ -65,7 +66,7 @@ pub fn Fitter.new(take weekend: Weekend, max_dead_ends: Size) -> Fitter {
 
 // The state of the search for one answer. Each list has an entry for each compound.
 type Question {
-  jobs: List<List<Job>>,  // Without the hand-backs.
+  jobs: List<List<Job>>,
   shares: List<Counts>,
   // What was still owed each time that this compound and the later ones couldn't supply it.
   too_much: List<List<Counts>>,
@@ -173,13 +174,15 @@ fn Fitter.supply(self, hand_back: Size, first_compound: Size) -> Int {
 
 // Packs the compound's jobs together with its present share of the hand-backs.
 fn Fitter.pack(edit self, edit question: Question, compound: Size) -> List<Load>? {
-  var jobs = copy question.jobs[compound]
-  for at, count in question.shares[compound] { jobs.grow_by(count, :hand_back(@due_times[at])) }
+  var due_times = List<Size>()
+  for at, count in question.shares[compound] { due_times.grow_by(count, @due_times[at]) }
 
   edit stock = @stocks[compound]
-  if stock.packings.get(jobs) is some(known) { return known }
-  loads = packing.pack(stock.sets, jobs, edit question.budget)
-  stock.packings[jobs] = loads
+  if due_times.size > stock.sets.size { return none }
+  edit packings = stock.packings.get_or_insert(question.jobs[compound], Map())
+  if packings.get(due_times) is some(known) { return known }
+  loads = packing.pack(stock.sets, question.jobs[compound], due_times, edit question.budget)
+  packings[due_times] = loads
   loads
 }
 
@@ -200,7 +203,6 @@ fn Fitter.fit_found(edit self, edit question: Question, demands: Demands) -> Fit
             edit sets = fit.stint_sets[plan] else panic("a stint comes from a demanded plan")
             sets[stint] = set
           }
-          :hand_back(_) => {}
         }
       }
     }

@@ -1,13 +1,13 @@
-// Packs the runs, stints and hand-backs of one compound onto that compound's sets. This is bin
-// packing, so it takes a backtracking search.
+// Packs the runs and stints of one compound onto that compound's sets. This is bin packing, so it
+// takes a backtracking search.
+//
+// The search only leaves enough sets free for the hand-backs, and doesn't choose them. Any free set
+// will do, so choosing would repeat each dead end for every choice.
 import ./allocation { Condition, can_do }
 import ./weekend { Need, TireSet, worn_out }
 
 // Something that takes a set. A time is a count of the weekend's runs that come before it.
-pub type Job =
-  | run(time: Size, need: Need)
-  | stint(plan: Size, stint: Size, need: Need)
-  | hand_back(time: Size)
+pub type Job = run(time: Size, need: Need) | stint(plan: Size, stint: Size, need: Need)
 
 // The jobs on one set, with its runs first and in the order that they're driven.
 pub type Load = List<Job>
@@ -22,12 +22,16 @@ pub fn Budget.spend(edit self) {
   @dead_ends -= 1
 }
 
-// Returns each set's load, or none if the jobs can't all be done.
-pub fn pack(sets: [TireSet], jobs: [Job], edit budget: Budget) -> List<Load>? {
+// Returns each set's load, or none if the jobs can't all be done. There's a due time for each set
+// that has to go back.
+pub fn pack(sets: [TireSet], jobs: [Job], due_times: [Size], edit budget: Budget) -> List<Load>? {
+  require due_times.is_sorted(), due_times.size <= sets.size
+
   hardest_first = jobs.sorted_by(job => job.ease())
   var search = Search {
     sets,
     jobs: hardest_first,
+    due_times,
     runs_by_laps: largest_runs_first(hardest_first, need => need.laps),
     runs_by_wear: largest_runs_first(hardest_first, need => need.wear.units),
     loads: List.filled(sets.size, []),
@@ -39,6 +43,7 @@ pub fn pack(sets: [TireSet], jobs: [Job], edit budget: Budget) -> List<Load>? {
   }
 
   for set in 0..sets.size { search.close_misfits(set) }
+  search.close_owed_sets()
   if search.place_the_rest(edit budget) { search.loads } else { none }
 }
 
@@ -46,33 +51,28 @@ pub fn pack(sets: [TireSet], jobs: [Job], edit budget: Budget) -> List<Load>? {
 fn Job.ease(self) -> (Int, Int, Int) {
   match self {
     :stint(_, _, need) => (0, need.max_start_wear.units, -need.wear.units)
-    :hand_back(time) => (1, time, 0)
-    :run(_, need) => (2, need.max_start_wear.units, -need.wear.units)
+    :run(_, need) => (1, need.max_start_wear.units, -need.wear.units)
   }
 }
 
-fn Job.place_in_load(self) -> Int {
+// The race comes after every run and hand-back.
+fn Job.time(self) -> Int {
   if self is :run(time, _) { time } else { Int.max_value() }
 }
 
 // Tests whether two jobs need different sets, however little they wear them.
 fn clash(a: Job, b: Job) -> Bool {
-  match (a, b) {
-    (:hand_back(due), :run(time, _)) | (:run(time, _), :hand_back(due)) => time >= due
-    (:hand_back(_), _) | (_, :hand_back(_)) => true
-    (:stint(plan, _, _), :stint(other_plan, _, _)) => plan == other_plan
-    else => false
-  }
+  a is :stint(plan, _, _) and b is :stint(other_plan, _, _) and plan == other_plan
 }
 
 // Tests whether two of the jobs could trade sets in any packing.
-fn are_alike(a: Job, b: Job, jobs: [Job]) -> Bool {
+fn are_alike(a: Job, b: Job, jobs: [Job], due_times: [Size]) -> Bool {
   match (a, b) {
     (:stint(plan, _, need), :stint(other_plan, _, other_need)) =>
       plan == other_plan and need == other_need
     (:run(time, need), :run(other_time, other_need)) if time != other_time => need == other_need
       and not is_picky(need)
-      and not jobs.any(job => job.comes_between(min(time, other_time), max(time, other_time)))
+      and not order_matters(min(time, other_time), max(time, other_time), jobs, due_times)
     else => a == b
   }
 }
@@ -80,13 +80,10 @@ fn are_alike(a: Job, b: Job, jobs: [Job]) -> Bool {
 // Tests whether a run asks for a fresher set than it needs in order to finish.
 fn is_picky(need: Need) -> Bool { need.max_start_wear + need.wear < worn_out }
 
-// Tests whether it matters to this job which of the two times a set is driven at.
-fn Job.comes_between(self, early: Size, late: Size) -> Bool {
-  match self {
-    :run(time, need) => early < time < late and is_picky(need)
-    :hand_back(due) => early < due <= late
-    :stint(_, _, _) => false
-  }
+// Tests whether it matters to a job or a hand-back which of the two times a set is driven at.
+fn order_matters(early: Size, late: Size, jobs: [Job], due_times: [Size]) -> Bool {
+  due_times.any(due => early < due <= late)
+    or jobs.any(job => job is :run(time, need) and early < time < late and is_picky(need))
 }
 
 // Only one plan is raced, so a stint leaves the set as it was for the stints of other plans.
@@ -99,7 +96,6 @@ fn can_carry(set: TireSet, load: [Job]) -> Bool {
         condition = condition.after(need)
       }
       :stint(_, _, need) => if not can_do(set, condition, need) { return false }
-      :hand_back(_) => {}
     }
   }
 
@@ -109,6 +105,7 @@ fn can_carry(set: TireSet, load: [Job]) -> Bool {
 type Search {
   sets: [TireSet],
   jobs: [Job],
+  due_times: [Size],
   runs_by_laps: List<SizedRun>,
   runs_by_wear: List<SizedRun>,
   loads: List<Load>,
@@ -136,6 +133,7 @@ fn Search.place_the_rest(edit self, edit budget: Budget) -> Bool {
     slot = @add_to_load(job, set)
     @is_placed[job] = true
     @close_misfits(set)
+    @close_owed_sets()
     if @place_the_rest(edit budget) { return true }
 
     budget.spend()
@@ -186,7 +184,6 @@ fn Search.committed(self, set: Size) -> Condition {
         end = before_race.after(need)
         most = Condition { laps: max(most.laps, end.laps), wear: max(most.wear, end.wear) }
       }
-      :hand_back(_) => {}
     }
   }
 
@@ -196,7 +193,7 @@ fn Search.committed(self, set: Size) -> Condition {
 // Returns the job's position in the set's load.
 fn Search.add_to_load(edit self, job: Size, set: Size) -> Size {
   added = @jobs[job]
-  slot = @loads[set].partition_point(other => other.place_in_load() <= added.place_in_load())
+  slot = @loads[set].partition_point(other => other.time() <= added.time())
   @loads[set].insert(slot, added)
   slot
 }
@@ -215,6 +212,26 @@ fn Search.close_misfits(edit self, set: Size) {
   }
 }
 
+// Once the sets that are free by a due time are only as many as must have gone back by then, no
+// later job may take one.
+fn Search.close_owed_sets(edit self) {
+  for earlier, due in @due_times {
+    if @due_times.get(earlier + 1) == due { continue }
+    if @loads.count(load => is_free_by(load, due)) > earlier + 1 { continue }
+    for set in 0..@sets.size {
+      if is_free_by(@loads[set], due) { @close_from(due, set) }
+    }
+  }
+}
+
+fn is_free_by(load: Load, due: Size) -> Bool { load.last() is not some(job) or job.time() < due }
+
+fn Search.close_from(edit self, time: Size, set: Size) {
+  for job in 0..@jobs.size {
+    if not @is_placed[job] and @is_open[job][set] and @jobs[job].time() >= time { @close(job, set) }
+  }
+}
+
 // Once a job has led nowhere on a set, so would a job like it, on any set like that one.
 fn Search.close_alike(edit self, failed_job: Size, failed_set: Size) {
   for set in 0..@sets.size {
@@ -222,7 +239,7 @@ fn Search.close_alike(edit self, failed_job: Size, failed_set: Size) {
     for job in 0..@jobs.size {
       if not @is_placed[job]
           and @is_open[job][set]
-          and are_alike(@jobs[job], @jobs[failed_job], @jobs) {
+          and are_alike(@jobs[job], @jobs[failed_job], @jobs, @due_times) {
         @close(job, set)
       }
     }

@@ -17,9 +17,9 @@ fn need(laps: Laps, max_start_wear: Wear = 100) -> Need {
 
 fn runs(laps: [Laps]) -> List<Job> { List.filled_by(laps.size, at => Job.run(at, need(laps[at]))) }
 
-fn packs(set_count: Size, jobs: [Job], dead_ends: Size = 1000) -> Bool {
+fn packs(set_count: Size, jobs: [Job], due_times: [Size] = [], dead_ends: Size = 1000) -> Bool {
   var budget = Budget { dead_ends }
-  pack(new_sets(set_count), jobs, edit budget) is not none
+  pack(new_sets(set_count), jobs, due_times, edit budget) is not none
 }
 
 test "runs are packed even where the first fit leads nowhere" {
@@ -38,10 +38,10 @@ test "two plans may count on one set, but two stints of one plan may not" {
 }
 
 test "a set may run until it's handed back, and goes back only once" {
-  expect packs(1, [:run(0, need(3)), :hand_back(1)])
-  expect not packs(1, [:hand_back(1), :run(1, need(3))])
-  expect not packs(1, [:hand_back(1), :stint(0, 0, need(3))])
-  expect not packs(1, [:hand_back(1), :hand_back(2)])
+  expect packs(1, [:run(0, need(3))], due_times: [1])
+  expect not packs(1, [:run(1, need(3))], due_times: [1])
+  expect not packs(1, [:stint(0, 0, need(3))], due_times: [1])
+  expect not packs(2, [:run(2, need(3))], due_times: [1, 2])
 }
 
 test "identical sets aren't tried in every order" {
@@ -57,13 +57,29 @@ test "runs that are too many, or can't add up to fill the sets, are refused with
   expect not packs(3, runs([6, 6, 6, 6, 6, 6, 9, 6, 6]), dead_ends: 0)
 }
 
+// Tries every set for every hand-back.
+fn hands_back_plainly(loads: [Load], due_times: [Size]) -> Bool {
+  due = due_times.first() else return true
+  for at, load in loads {
+    if load.all(job => job is :run(time, _) and time < due)
+        and hands_back_plainly(loads[..at] + loads[at + 1..], due_times[1..]) {
+      return true
+    }
+  }
+
+  false
+}
+
 // Tries every set for every job, with none of the search's shortcuts.
-fn packs_plainly(sets: [TireSet], edit loads: List<Load>, jobs: [Job]) -> Bool {
-  job = jobs.first() else return true
+fn packs_plainly(sets: [TireSet], edit loads: List<Load>, jobs: [Job], due_times: [Size]) -> Bool {
+  job = jobs.first() else return hands_back_plainly(loads, due_times)
   for at, set in sets {
     if loads[at].any(other => clash(job, other)) { continue }
     loads[at].push(job)
-    if can_carry(set, loads[at]) and packs_plainly(sets, edit loads, jobs[1..]) { return true }
+    if can_carry(set, loads[at]) and packs_plainly(sets, edit loads, jobs[1..], due_times) {
+      return true
+    }
+
     _ = loads[at].pop()
   }
 
@@ -81,10 +97,10 @@ fn random_need(edit rng: random.Rng) -> Need {
 }
 
 // Returns whether the jobs could be packed.
-fn compare_with_plain(sets: [TireSet], jobs: [Job]) -> Bool {
+fn compare_with_plain(sets: [TireSet], jobs: [Job], due_times: [Size] = []) -> Bool {
   var budget = Budget { dead_ends: 1_000_000 }, loads = List.filled(sets.size, Load())
-  expected = packs_plainly(sets, edit loads, jobs)
-  expect (pack(sets, jobs, edit budget) is not none) == expected
+  expected = packs_plainly(sets, edit loads, jobs, due_times)
+  expect (pack(sets, jobs, due_times, edit budget) is not none) == expected
   expected
 }
 
@@ -101,9 +117,9 @@ test "the shortcuts never change the answer on tight packings" {
     run_count = rng.between(6, 9)
     var jobs = List.filled_by(run_count, time => Job.run(time, random_need(edit rng)))
     for at in 0..rng.between(0, 3) { jobs.push(:stint(rng.below(2), at, random_need(edit rng))) }
-    for _ in 0..rng.between(0, 2) { jobs.push(:hand_back(rng.between(2, run_count))) }
+    due_times = List.filled_by(rng.between(0, 2), _ => Size(rng.between(2, run_count)))
 
-    if compare_with_plain(sets, jobs) { packed += 1 }
+    if compare_with_plain(sets, jobs, due_times.sorted()) { packed += 1 }
   }
 
   expect 500 <= packed <= 1500
@@ -132,15 +148,15 @@ test "nor do they when several plans have equal stints, on sets that last longer
 test "equal runs are alike, unless a picky run or a hand-back comes between them" {
   first = Job.run(0, need(5))
   last = Job.run(2, need(5))
-  expect are_alike(first, last, [first, :run(1, need(3)), last, :hand_back(3)])
-  expect not are_alike(first, last, [first, :run(1, need(3, 0)), last])
-  expect not are_alike(first, last, [first, :hand_back(2), last])
-  expect not are_alike(:run(0, need(5, 0)), :run(1, need(5, 0)), [])
+  expect are_alike(first, last, [first, :run(1, need(3)), last], [3])
+  expect not are_alike(first, last, [first, :run(1, need(3, 0)), last], [])
+  expect not are_alike(first, last, [first, last], [2])
+  expect not are_alike(:run(0, need(5, 0)), :run(1, need(5, 0)), [], [])
 }
 
 test "equal stints are alike only within one plan" {
   (plan, other_plan) = (Size(each(0..3)), Size(each(0..3)))
   first = Job.stint(plan, 0, need(5))
-  expect are_alike(first, :stint(other_plan, 1, need(5)), []) == (plan == other_plan)
-  expect not are_alike(first, :stint(other_plan, 1, need(6)), [])
+  expect are_alike(first, :stint(other_plan, 1, need(5)), [], []) == (plan == other_plan)
+  expect not are_alike(first, :stint(other_plan, 1, need(6)), [], [])
 }
