@@ -154,3 +154,17 @@ test "the hand-backs don't use up the search when the sets differ in wear" {
   one_short = Weekend.of(used_sets("{softs} S13", [stint("soft", 5), stint("soft", 5)]))
   expect allocate(one_short, 100_000) fails Impossible.protected_plan("A")
 }
+
+// A grand prix has 8 soft, 3 medium and 2 hard sets. Here one goes back after each session.
+fn one_back_each_session(session_count: Size) -> Request {
+  sessions = List.filled_by(session_count, at => session("FP{at}", [], hand_back: 1))
+  var entered = sample_request("S1 S2 S3 S4 S5 S6 S7 S8 H1 H2 H3 H4 H5", sessions)
+  entered.compounds.push(request.Compound { name: "medium", lap_limit: 30, wear_per_lap: 3 })
+  for edit set in entered.sets[8..11] { set.compound = "medium" }
+  entered
+}
+
+test "many separate hand-backs don't use up the search" {
+  expect allocate(Weekend.of(one_back_each_session(13)), 100_000).is_exhaustive
+  expect allocate(Weekend.of(one_back_each_session(14)), 100_000) fails Impossible.hand_backs
+}
