@@ -88,8 +88,10 @@ fn check_is_decided(entered: Request) -> Bool {
 
 test "the search never gives up on a light weekend" {
   set_time_limit(120s)
-  compound_count = Size(each(1, 2))
-  is_possible =
-    List.filled_by(100, seed => check_is_decided(light_request(compound_count, 4, u64(seed))))
+  (compound_count, session_count): (Size, Size) = each((1, 4), (2, 4), (3, 16), (5, 4), (5, 16))
+  is_possible = List.filled_by(
+    100,
+    seed => check_is_decided(light_request(compound_count, session_count, u64(seed))),
+  )
   expect 25 <= is_possible.count(each => each) <= 75
 }
