@@ -72,7 +72,7 @@ and blames nothing.
 
 Generated weekends of 13 sets and 20 runs took under 0.2 s and never gave up. With 30 runs, 3 in 80
 did. One of 100 sets and 150 runs took 20 s, and gave up only on fresher tires, other plans or a
-drop's reason. Over a dozen separate hand-backs can also exhaust it.
+drop's reason.
 
 ## As a library
 

@@ -1,7 +1,9 @@
 // Decides whether some runs and race plans can all have tires, with every hand-back still met.
 //
-// Compounds affect each other only through the hand-backs. So this tries ways to share those out
-// among the compounds, and packs each compound on its own.
+// Compounds affect each other only through the hand-backs. So this shares those out among the
+// compounds by a matching, and packs each compound on its own. If one can't spare its share, it
+// offers less to the next matching.
+import ./hand_backs { Spare }
 import ./packing { Budget, GaveUp, Job, Load }
 import ./weekend { Need, TireSet, Weekend }
 
@@ -32,8 +34,12 @@ pub data Fit { run_sets: List<Size?>, stint_sets: List<List<Size>?> }
 
 pub type Answer = fits(Fit) | impossible | gave_up
 
-// A number of sets for each hand-back.
-type Counts = List<Int>
+// For each set that a compound hands back, the session that it goes after, earliest first.
+type Share = List<Size>
+
+// For each of a compound's sets, the first session that it may go back after, earliest first. It
+// says how many sets may go by when, and the packing decides which.
+type Offer = List<Size>
 
 // One compound's sets, with their positions in the weekend.
 type Stock {
@@ -48,7 +54,7 @@ pub type Fitter {
   weekend: Weekend,
   max_dead_ends: Size,  // For each question.
   stocks: List<Stock>,
-  due_times: List<Size>,
+  end_times: List<Size>,  // For each session.
   pub readonly has_given_up: Bool = false,
 }
 
@@ -59,19 +65,13 @@ pub fn Fitter.new(take weekend: Weekend, max_dead_ends: Size) -> Fitter {
     stocks[set.compound].sets.push(set)
   }
 
-  due_times: List<Size> =
-    weekend.hand_backs.map(due => weekend.runs.count(run => run.session <= due.after_session))
-  Fitter { weekend, max_dead_ends, stocks, due_times }
+  end_times: List<Size> =
+    List.filled_by(weekend.sessions.size, at => weekend.runs.count(run => run.session <= at))
+  Fitter { weekend, max_dead_ends, stocks, end_times }
 }
 
-// The state of the search for one answer. Each list has an entry for each compound.
-type Question {
-  jobs: List<List<Job>>,
-  shares: List<Counts>,
-  // What was still owed each time that this compound and the later ones couldn't supply it.
-  too_much: List<List<Counts>>,
-  budget: Budget,
-}
+// The state of the search for one answer. There's a list of jobs for each compound.
+type Question { jobs: List<List<Job>>, budget: Budget }
 
 pub fn Fitter.fit(edit self, demands: Demands) -> Answer {
   @search(demands) catch GaveUp(_) {
@@ -81,21 +81,16 @@ pub fn Fitter.fit(edit self, demands: Demands) -> Answer {
 }
 
 fn Fitter.search(edit self, demands: Demands) -> Answer {
-  owed = @weekend.hand_backs.map(due => if demands.has_hand_backs { Int(due.count) } else { 0 })
   var question = Question {
     jobs: jobs_by_compound(demands, @stocks.size),
-    shares: List.filled(@stocks.size, List.filled(owed.size, 0)),
-    too_much: List.filled(@stocks.size, []),
     budget: Budget { dead_ends: @max_dead_ends },
   }
 
   // A compound that fails with nothing to hand back would fail under every sharing.
-  for compound in 0..@stocks.size {
-    if @pack(edit question, compound) is none { return :impossible }
-  }
-
-  if not @share_out(edit question, 0, owed) { return :impossible }
-  :fits(@fit_found(edit question, demands))
+  var shares = List.filled(@stocks.size, Share())
+  if @first_overdrawn(edit question, shares) is not none { return :impossible }
+  if demands.has_hand_backs { shares = @share_out(edit question) else return :impossible }
+  :fits(@fit_found(edit question, demands, shares))
 }
 
 fn jobs_by_compound(demands: Demands, compound_count: Size) -> List<List<Job>> {
@@ -112,73 +107,86 @@ fn jobs_by_compound(demands: Demands, compound_count: Size) -> List<List<Job>> {
   jobs
 }
 
-// Finds shares of what's owed for this compound and the later ones.
-fn Fitter.share_out(edit self, edit question: Question, compound: Size, owed: Counts) -> Bool {
-  if compound == @stocks.size { return owed.all(count => count == 0) }
-  if question.too_much[compound].any(failed => is_at_most(failed, owed)) { return false }
-
-  least = List.filled_by(owed.size, at => max(0, owed[at] - @supply(at, compound + 1)))
-  if every at, count in least { count <= @own_supply(at, compound) } {
-    question.shares[compound] = least
-    if @raise_share(edit question, compound, 0, owed) { return true }
-  }
-
-  question.too_much[compound].push(owed)
-  false
-}
-
-// Tries each share that adds to the compound's present one, from hand-back `at` on. The largest
-// come first, since they leave the least to the later compounds.
-fn Fitter.raise_share(
-  edit self,
-  edit question: Question,
-  compound: Size,
-  at: Size,
-  owed: Counts,
-) -> Bool {
-  if @pack(edit question, compound) is none { return false }
-  if at == owed.size {
-    left = List.filled_by(owed.size, each => owed[each] - question.shares[compound][each])
-    return @share_out(edit question, compound + 1, left)
-  }
-
-  least = question.shares[compound][at]
-  for count in reverse least..=min(owed[at], @own_supply(at, compound)) {
-    question.shares[compound][at] = count
-    if @raise_share(edit question, compound, at + 1, owed) { return true }
+// Returns shares that meet the hand-backs and that every compound can spare, if there are any.
+fn Fitter.share_out(edit self, edit question: Question) -> List<Share>? {
+  var untried: List<List<Offer>> = [@stocks.map(stock => List.filled(stock.sets.size, Size(0)))]
+  while untried.pop() is some(offers) {
+    shares = @shares_within(question, offers) else continue
+    compound = @first_overdrawn(edit question, shares) else return shares
     question.budget.spend()
+
+    too_much = @loosen(edit question, compound, shares[compound])
+    for offer in offers_short_of(too_much, offers[compound]) {
+      var fewer = offers
+      fewer[compound] = offer
+      untried.push(fewer)
+    }
   }
 
-  false
+  none
 }
 
-fn is_at_most(a: Counts, b: Counts) -> Bool {
-  every at, count in a { count <= b[at] }
-}
-
-// Counts the compound's sets that the hand-back would take.
-fn Fitter.own_supply(self, hand_back: Size, compound: Size) -> Int {
-  if @weekend.hand_backs[hand_back].compounds.has(compound) {
-    @stocks[compound].sets.size
-  } else {
-    0
+// Meets the hand-backs from the offers, if they're enough.
+fn Fitter.shares_within(self, question: Question, offers: [Offer]) -> List<Share>? {
+  var spares = List<Spare>()
+  for compound, offer in offers {
+    for id, last_session in offer { spares.push(Spare { id, compound, last_session }) }
   }
+
+  // A compound is likelier to spare a set, the more it would have left for its jobs.
+  spares.sort_by(
+    spare => question.jobs[spare.compound].size - (offers[spare.compound].size - spare.id)
+  )
+
+  var shares = List.filled(offers.size, Share())
+  for at, taken in hand_backs.fill(@weekend, spares) {
+    due = @weekend.hand_backs[at]
+    if taken.size < due.count { return none }
+    for spare in taken { shares[spare.compound].push(due.after_session) }
+  }
+
+  shares
 }
 
-// Counts the sets that the hand-back would take, of this compound and the later ones.
-fn Fitter.supply(self, hand_back: Size, first_compound: Size) -> Int {
-  var count = 0
-  for compound in first_compound..@stocks.size { count += @own_supply(hand_back, compound) }
-  count
+// Finds a compound that can't spare its share.
+fn Fitter.first_overdrawn(edit self, edit question: Question, shares: [Share]) -> Size? {
+  for compound, share in shares {
+    if @pack(edit question, compound, share) is none { return compound }
+  }
+
+  none
 }
 
-// Packs the compound's jobs together with its present share of the hand-backs.
-fn Fitter.pack(edit self, edit question: Question, compound: Size) -> List<Load>? {
-  var due_times = List<Size>()
-  for at, count in question.shares[compound] { due_times.grow_by(count, @due_times[at]) }
+// Returns a share with fewer or later sets that the compound still can't spare, so that one dead
+// end rules out many shares.
+fn Fitter.loosen(edit self, edit question: Question, compound: Size, take share: Share) -> Share {
+  for at in reverse 0..share.size {
+    var looser = share
+    if share.get(at + 1) is some(next) { looser[at] = next } else { looser.truncate(at) }
+    if @pack(edit question, compound, looser) is none { share = looser }
+  }
 
+  share
+}
+
+// A share that can be spared has fewer sets due than `too_much` by the end of some session. This
+// returns the offer as it's cut back for each such session.
+fn offers_short_of(too_much: Share, offer: Offer) -> List<Offer> {
+  var offers = List<Offer>()
+  for at, session in too_much {
+    if too_much.get(at + 1) == session { continue }
+    var less = offer
+    for edit first in less[at..] { first = max(first, session + 1) }
+    offers.push(less)
+  }
+
+  offers
+}
+
+// Packs the compound's jobs together with a share of the hand-backs.
+fn Fitter.pack(edit self, edit question: Question, compound: Size, share: Share) -> List<Load>? {
+  due_times = share.map(session => @end_times[session])
   edit stock = @stocks[compound]
-  if due_times.size > stock.sets.size { return none }
   edit packings = stock.packings.get_or_insert(question.jobs[compound], Map())
   if packings.get(due_times) is some(known) { return known }
   loads = packing.pack(stock.sets, question.jobs[compound], due_times, edit question.budget)
@@ -186,14 +194,14 @@ fn Fitter.pack(edit self, edit question: Question, compound: Size) -> List<Load>
   loads
 }
 
-fn Fitter.fit_found(edit self, edit question: Question, demands: Demands) -> Fit {
+fn Fitter.fit_found(edit self, edit question: Question, demands: Demands, shares: [Share]) -> Fit {
   var fit = Fit {
     run_sets: List.filled(demands.runs.size, none),
     stint_sets: demands.plans.map(plan => plan.map(stints => List.filled(stints.size, Size(0)))),
   }
 
-  for compound in 0..@stocks.size {
-    loads = @pack(edit question, compound) else panic("the search ended on shares that pack")
+  for compound, share in shares {
+    loads = @pack(edit question, compound, share) else panic("the search ended on shares that pack")
     for at, load in loads {
       set = @stocks[compound].ids[at]
       for job in load {

@@ -42,8 +42,9 @@ test "a hand-back of far more sets than there are is impossible" {
 }
 
 test "running out of budget is reported as giving up" {
-  entered =
-    sample_request("S1 S2 H1", [session("FP1", [], 2)], [race_plan("A", [stint("soft", 5)])])
+  // The hard set has less to do, so it's tried for the hand-back first.
+  practice = session("FP1", [soft_run("a", 1, 5), soft_run("b", 1, 5)], 1)
+  entered = sample_request("S1 H1", [practice], [race_plan("A", [stint("hard", 5)])])
   expect fit_everything(entered) is :fits(_)
   expect fit_everything(entered, max_dead_ends: 0) == :gave_up
 }

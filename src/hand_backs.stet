@@ -1,25 +1,31 @@
-// Picks the sets to hand back, once the runs and the race plans have theirs.
+// Matches spare sets to the hand-backs.
 import ./request { Percent }
 import ./fitting { Fit }
 import ./weekend { Weekend }
 
 // A set that no race plan counts on.
-type Spare { id: Size, compound: Size, wear: Percent, last_session: Size = 0 }
+pub data Spare { id: Size, compound: Size, wear: Percent = 0, last_session: Size = 0 }
 
 // Returns each set's hand-back, or none for a set that's kept. The most worn sets go.
 pub fn pick(weekend: Weekend, fit: Fit) -> List<Size?> {
-  var picking = Picking { weekend, taken: List.filled(weekend.hand_backs.size, []) }
-  for spare in spares(weekend, fit).sorted_by(spare => -spare.wear.units) {
-    var is_visited = List.filled(weekend.hand_backs.size, false)
-    _ = picking.find_place(spare, edit is_visited)
-  }
-
+  most_worn_first = spares(weekend, fit).sorted_by(spare => -spare.wear.units)
   var handed_back_at = List<Size?>.filled(weekend.sets.size, none)
-  for at, taken in picking.taken {
+  for at, taken in fill(weekend, most_worn_first) {
     for spare in taken { handed_back_at[spare.id] = at }
   }
 
   handed_back_at
+}
+
+// Returns each hand-back's sets. As many go as can, and those that are offered first are preferred.
+pub fn fill(weekend: Weekend, offered: [Spare]) -> List<List<Spare>> {
+  var picking = Picking { weekend, taken: List.filled(weekend.hand_backs.size, []) }
+  for spare in offered {
+    var is_visited = List.filled(weekend.hand_backs.size, false)
+    _ = picking.find_place(spare, edit is_visited)
+  }
+
+  picking.taken
 }
 
 fn spares(weekend: Weekend, fit: Fit) -> List<Spare> {

@@ -2,7 +2,7 @@
 // whether some runs and plans all fit, so it asks that of each thing that a report didn't grant.
 // Like the model, it reads the request as it was entered, and calls none of the library's code.
 import ./acting { act_out, arrivals, as_stint, takes }
-import ./drawing { random_request }
+import ./drawing { light_request, random_request }
 import ./planner { Impossible, Refusal }
 import ./report { DroppedRun, Report }
 import ./request { Percent, Request, Stint }
@@ -254,5 +254,11 @@ fn check_answer(entered: Request) -> Bool {
 test "a weekend of a real size gets the best allocation, and true reasons" {
   set_time_limit(120s)
   is_possible = List.filled_by(100, seed => check_answer(random_request(:real, u64(seed))))
+  expect 25 <= is_possible.count(each => each) <= 75
+}
+
+test "so does a light weekend with eight hand-backs" {
+  set_time_limit(120s)
+  is_possible = List.filled_by(100, seed => check_answer(light_request(3, 8, u64(seed))))
   expect 25 <= is_possible.count(each => each) <= 75
 }

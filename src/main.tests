@@ -51,7 +51,7 @@ test "bad input exits with 2" with scenarios {
 
 test "a search that gives up on a protected plan exits with 4" with scenarios {
   with_tool(() => {
-    expect run_command("small.json --max-dead-ends 0") == failed(
+    expect run_small_with(`"count": 1`, `"count": 2`, "--max-dead-ends 0") == failed(
       4,
       "the search gave up on the hand-backs, a protected plan or a required run; raise --max-dead-ends",
     )

@@ -83,11 +83,11 @@ test "a search that gives up on a drop's reason doesn't blame the other runs" {
 }
 
 test "nor does it blame the hand-backs, or the wrong plan" {
-  expect refusal_of(random_request(:crowded, 530), 3, 1000) == :would_break_plan("plan 0")
-  expect refusal_of(random_request(:crowded, 530), 3, 3) == :unexplained
+  expect refusal_of(random_request(:crowded, 13141), 7, 1000) == :would_break_plan("plan 0")
+  expect refusal_of(random_request(:crowded, 13141), 7, 3) == :unexplained
 
-  expect refusal_of(random_request(:crowded, 1019), 3, 1000) == :would_break_plan("plan 1")
-  expect refusal_of(random_request(:crowded, 1019), 3, 8) == :unexplained
+  expect refusal_of(random_request(:crowded, 8534), 5, 1000) == :would_break_plan("plan 1")
+  expect refusal_of(random_request(:crowded, 8534), 5, 3) == :unexplained
 }
 
 test "a required run that can't fit makes the weekend impossible, even if it's unexplained" {

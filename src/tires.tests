@@ -95,3 +95,8 @@ test "the search never gives up on a light weekend" {
   )
   expect 25 <= is_possible.count(each => each) <= 75
 }
+
+test "nor on these weekends of a real size, whose hand-backs are hard to share out" {
+  seed: u64 = each(649, 964, 1744, 1817, 2158, 2552, 2565, 2593, 2686, 2739)
+  _ = check_is_decided(random_request(:real, seed))
+}
