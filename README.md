@@ -77,12 +77,12 @@ drop's reason.
 ## As a library
 
 `tires.allocate` takes a [Request](src/request.stet), built in code or read from JSON, and returns a
-[Report](src/report.stet). It reads and writes nothing. From a module in src/:
+[Report](src/report.stet). It reads and writes nothing. [tires.stet](tires.stet) names its types and
+failures. To use it in another project, run `stet add DIR team/tires` there, with this folder as DIR.
 
 ```stet
 import io
-import ./request { Request }
-import ./tires
+import team/tires { Request }
 
 fn main() {
   report = tires.allocate(Request.from_json(io.read_stdin()))

@@ -6,11 +6,11 @@ import ./weekend { Need, TireSet, Weekend, worn_out }
 // A set's laps and wear at one point of the weekend.
 pub data Condition { laps: Int, wear: Percent }
 
-pub fn Condition.on_arrival(set: TireSet) -> Condition {
+internal fn Condition.on_arrival(set: TireSet) -> Condition {
   Condition { laps: set.laps_done, wear: set.wear }
 }
 
-pub fn Condition.after(self, need: Need) -> Condition {
+internal fn Condition.after(self, need: Need) -> Condition {
   Condition { laps: @laps + need.laps, wear: @wear + need.wear }
 }
 

@@ -3,7 +3,7 @@ import ./drawing { Shape, SmallShape, random_request }
 import ./report { Report, SetHistory }
 import ./request { HandBack, Request, Session }
 import ./samples { race_plan, sample_request, session, soft_run, stint }
-import ./tires
+import /tires
 
 test "the most worn sets go back, the worst first" {
   runs = [soft_run("a", 1, 3), soft_run("b", 1, 9), soft_run("c", 1, 6)]

@@ -6,7 +6,7 @@ import ./drawing { light_request, random_request }
 import ./planner { Impossible, Refusal }
 import ./report { DroppedRun, Report }
 import ./request { Percent, Request, Stint }
-import ./tires
+import /tires
 
 // A run or a stint. Wear is in thousandths of a percent, and the race is the last session.
 data Ask { compound: Text, session: Int, laps: Int, wear: Int, max_start_wear: Int }

@@ -4,11 +4,8 @@
 import cli
 import io
 import system
-import ./planner
 import ./printing
-import ./request { Request }
-import ./tires
-import ./weekend
+import /tires { Request }
 
 // Divides a car's tire sets among practice, qualifying and the race plans.
 data Options {
@@ -38,9 +35,9 @@ fn main() -> u8 {
   entered = Request.from_json(source) catch e { return report_error(:bad_input, "{e}") }
   shown = tires.allocate(entered, options.max_dead_ends) catch e {
     return match e {
-      weekend.Invalid(mistake) => report_error(:bad_input, "{mistake}")
-      planner.Impossible(reason) => report_error(:impossible, "{reason}")
-      planner.Undecided(reason) => report_error(:undecided, "{reason}; raise --max-dead-ends")
+      tires.Invalid(mistake) => report_error(:bad_input, "{mistake}")
+      tires.Impossible(reason) => report_error(:impossible, "{reason}")
+      tires.Undecided(reason) => report_error(:undecided, "{reason}; raise --max-dead-ends")
     }
   }
 

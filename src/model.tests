@@ -5,7 +5,7 @@ import ./drawing { SmallShape, random_request }
 import ./planner { Impossible, Refusal }
 import ./report { Report }
 import ./request { HandBack, Percent, Request, Run, Stint }
-import ./tires
+import /tires
 
 // One way through the sessions: the sets that are left, and the wear that each run began with.
 type Way { tires: List<Tire>, run_wear: List<Percent?> }

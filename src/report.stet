@@ -30,7 +30,7 @@ pub data RacePlan { name: Text, is_protected: Bool, stints: List<Stint>? }
 pub data Stint { set: Text, start: Condition, end: Condition }
 pub data DroppedRun { session: Text, run: Text, rank: Int, reason: Refusal }
 
-pub fn Report.of(outcome: Outcome) -> Report {
+pub fn of(outcome: Outcome) -> Report {
   claim result.shows(outcome)
 
   made = outcome.allocation
@@ -140,7 +140,7 @@ fn dropped_runs(outcome: Outcome) -> List<DroppedRun> {
 // The rest of this file says, for the prover, that a report shows all of an allocation and nothing
 // else.
 
-pub spec fn Report.shows(self, outcome: Outcome) -> Bool {
+internal spec fn Report.shows(self, outcome: Outcome) -> Bool {
   made = outcome.allocation
   @sets.size == made.weekend.sets.size
     and @hand_backs.size == made.weekend.hand_backs.size
@@ -152,7 +152,7 @@ pub spec fn Report.shows(self, outcome: Outcome) -> Bool {
     and @is_exhaustive == outcome.is_exhaustive
 }
 
-pub spec fn SetHistory.shows(self, made: Allocation, at: Size) -> Bool {
+internal spec fn SetHistory.shows(self, made: Allocation, at: Size) -> Bool {
   whole = made.weekend
   set = whole.sets.get(at) else return false
   runs = positions_of(at, made.assignment.run_sets, whole.runs.size)
@@ -168,7 +168,7 @@ pub spec fn SetHistory.shows(self, made: Allocation, at: Size) -> Bool {
     }
 }
 
-pub spec fn Outing.shows(self, made: Allocation, set: Int, at: Int) -> Bool {
+internal spec fn Outing.shows(self, made: Allocation, set: Int, at: Int) -> Bool {
   run = made.weekend.runs.get(at) else return false
   made.weekend.sessions.get(run.session) == @session
     and @run == run.name
@@ -176,7 +176,7 @@ pub spec fn Outing.shows(self, made: Allocation, set: Int, at: Int) -> Bool {
     and is_condition(@end, made, set, at + 1)
 }
 
-pub spec fn HandBack.shows(self, made: Allocation, at: Size) -> Bool {
+internal spec fn HandBack.shows(self, made: Allocation, at: Size) -> Bool {
   due = made.weekend.hand_backs.get(at) else return false
   sets = positions_of(at, made.assignment.handed_back_at, made.weekend.sets.size)
   made.weekend.sessions.get(due.after_session) == @after_session
@@ -184,7 +184,7 @@ pub spec fn HandBack.shows(self, made: Allocation, at: Size) -> Bool {
     and every each, name in @sets { name == made.weekend.sets[sets[each]].name }
 }
 
-pub spec fn RacePlan.shows(self, made: Allocation, at: Int) -> Bool {
+internal spec fn RacePlan.shows(self, made: Allocation, at: Int) -> Bool {
   plan = made.weekend.plans.get(at) else return false
   if @name != plan.name or @is_protected != plan.is_protected { return false }
   sets = made.assignment.stint_sets[at] else return @stints is none
@@ -193,7 +193,7 @@ pub spec fn RacePlan.shows(self, made: Allocation, at: Int) -> Bool {
     and every each, shown in stints { shown.shows(made, sets[each], plan.stints[each]) }
 }
 
-pub spec fn Stint.shows(self, made: Allocation, set: Int, need: Need) -> Bool {
+internal spec fn Stint.shows(self, made: Allocation, set: Int, need: Need) -> Bool {
   is_condition(@start, made, set, made.weekend.runs.size)
     and @set == made.weekend.sets[set].name
     and @end.laps == @start.laps + need.laps
@@ -206,7 +206,7 @@ pub spec fn shows_drops(dropped: [DroppedRun], outcome: Outcome) -> Bool {
   dropped.size == runs.size and every each, run in dropped { run.shows(outcome, runs[each]) }
 }
 
-pub spec fn DroppedRun.shows(self, outcome: Outcome, at: Int) -> Bool {
+internal spec fn DroppedRun.shows(self, outcome: Outcome, at: Int) -> Bool {
   run = outcome.allocation.weekend.runs.get(at) else return false
   outcome.allocation.weekend.sessions.get(run.session) == @session
     and @run == run.name

@@ -76,7 +76,9 @@ pub data Stint {
 }
 
 // Reads a request from JSON. An unknown field is an error, so a misspelled limit isn't ignored.
-pub fn Request.from_json(source: [u8]) -> Request { json.decode_strict<Request>(source) }
+pub fn Request.from_json(source: [u8]) -> Request fails json.Error {
+  json.decode_strict<Request>(source)
+}
 
 // The rest of this file says what a request means, for the prover. Wear is in thousandths of a
 // percent.
@@ -84,7 +86,7 @@ pub fn Request.from_json(source: [u8]) -> Request { json.decode_strict<Request>(
 // What a run or a stint asks of a set, and the laps and wear that it adds.
 pub spec data Ask { compound: Text, max_start_wear: Int, laps: Int, wear: Int }
 
-pub spec fn Run.ask(self, compounds: [Compound]) -> Ask {
+internal spec fn Run.ask(self, compounds: [Compound]) -> Ask {
   Ask {
     compound: @compound,
     max_start_wear: if @new { 0 } else { @max_start_wear.units },
@@ -93,7 +95,7 @@ pub spec fn Run.ask(self, compounds: [Compound]) -> Ask {
   }
 }
 
-pub spec fn Stint.ask(self, compounds: [Compound]) -> Ask {
+internal spec fn Stint.ask(self, compounds: [Compound]) -> Ask {
   Ask {
     compound: @compound,
     max_start_wear: if @new { 0 } else { @max_start_wear.units },

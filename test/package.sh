@@ -14,14 +14,17 @@ echo 'FP1 long run: it would leave race plan "two-stop" without suitable tires' 
 # A caller can name all that goes in or comes out, and tell each failure from the others.
 cat > src/main.stet <<'STET'
 import team/tires {
-  Compound, Condition, DroppedRun, HandBack, HandedBack, Outing, PlanTires, RacePlan, Refusal, Report,
-  Request, Run, Session, SetHistory, Stint, StintTires, TireSet,
+  Compound, Condition, DroppedRun, HandBack, HandedBack, Outing, PlanTires, RacePlan, Refusal,
+  Report, Request, Run, Session, SetHistory, Stint, StintTires, TireSet,
 }
 
 fn weekend(second_set: tires.Name, owed: tires.SetCount, laps: tires.Laps) -> Request {
   Request {
     compounds: [Compound { name: "soft", lap_limit: 20, wear_per_lap: 4 }],
-    sets: [TireSet { name: "S1", compound: "soft" }, TireSet { name: second_set, compound: "soft" }],
+    sets: [
+      TireSet { name: "S1", compound: "soft", lap_limit: 10 },
+      TireSet { name: second_set, compound: "soft" },
+    ],
     sessions: [
       Session {
         name: "FP1",
@@ -30,7 +33,7 @@ fn weekend(second_set: tires.Name, owed: tires.SetCount, laps: tires.Laps) -> Re
       },
     ],
     race_plans: [
-      RacePlan { name: "A", protected: true, stints: [Stint { compound: "soft", laps: 5 }] },
+      RacePlan { name: "A", protected: true, stints: [Stint { compound: "soft", laps: 15 }] },
     ],
   }
 }
@@ -54,15 +57,14 @@ test "a request that's built in code gets its report" {
   expect report.sets[0] == SetHistory {
     name: "S1",
     compound: "soft",
-    lap_limit: 20,
+    lap_limit: 10,
     outings: [Outing { session: "FP1", run: "long", start: new, end: used }],
     handed_back_after: "FP1",
     end: used,
   }
   expect report.hand_backs == [HandedBack { after_session: "FP1", sets: ["S1"] }]
-  expect report.race_plans == [
-    PlanTires { name: "A", is_protected: true, stints: [StintTires { set: "S2", start: new, end: used }] },
-  ]
+  stint = StintTires { set: "S2", start: new, end: Condition { laps: 15, wear: 60 } }
+  expect report.race_plans == [PlanTires { name: "A", is_protected: true, stints: [stint] }]
   expect tires.allocate(weekend("S2", 1, 21)).dropped
     == [DroppedRun { session: "FP1", run: "long", rank: 1, reason: Refusal.no_suitable_set }]
 }

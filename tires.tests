@@ -1,8 +1,6 @@
-import ./acting { act_out }
-import ./allocation { Condition }
-import ./drawing { light_request, random_request }
-import ./report { DroppedRun, HandBack, Outing, RacePlan, SetHistory, Stint }
-import ./samples { race_plan, sample_request, session, soft_run, stint }
+import ./src/acting { act_out }
+import ./src/drawing { light_request, random_request }
+import ./src/samples { race_plan, sample_request, session, soft_run, stint }
 
 test "the report has each set's weekend, the hand-backs, the plans and the dropped runs" {
   entered = sample_request(
@@ -34,14 +32,14 @@ test "the report has each set's weekend, the hand-backs, the plans and the dropp
         end: new,
       },
     ],
-    hand_backs: [HandBack { after_session: "FP1", sets: ["H1"] }],
+    hand_backs: [HandedBack { after_session: "FP1", sets: ["H1"] }],
     race_plans: [
-      RacePlan {
+      PlanTires {
         name: "A",
         is_protected: true,
-        stints: [Stint { set: "S1", start: used, end: Condition { laps: 13, wear: 52 } }],
+        stints: [StintTires { set: "S1", start: used, end: Condition { laps: 13, wear: 52 } }],
       },
-      RacePlan { name: "B", is_protected: false, stints: none },
+      PlanTires { name: "B", is_protected: false, stints: none },
     ],
     dropped: [DroppedRun { session: "FP1", run: "long", rank: 2, reason: :would_break_plan("A") }],
     is_exhaustive: true,
@@ -62,7 +60,7 @@ test "a report of a real size can be acted out, however soon the search gives up
   for seed in 0..1000 {
     entered = random_request(:real, u64(seed))
     shown = allocate(entered, max_dead_ends) catch e {
-      expect e is not weekend.Invalid(_)
+      expect e is not Invalid(_)
       continue
     }
 
@@ -76,7 +74,7 @@ test "a report of a real size can be acted out, however soon the search gives up
 
 // Returns whether the weekend has an allocation.
 fn check_is_decided(entered: Request) -> Bool {
-  shown = allocate(entered) catch planner.Impossible(why) {
+  shown = allocate(entered) catch Impossible(why) {
     expect why is not :required_run(_, _, :unexplained)
     return false
   }
