@@ -12,6 +12,10 @@
   request allows, and able to finish within the lap limit and 100% wear.
 - **Is there one race?** Taken as yes, after every session and hand-back. A sprint can be entered as
   a session with a required run.
+- **What if the search gives up on an optional run?** Taken as dropping it, saying so, and going on,
+  so a lower rank may get its tires. The alternative is to give no allocation at all.
+- **Which free sets are handed back?** Taken as the most worn. The alternative is those with the
+  fewest laps left, which can be other sets when lap limits or wear rates differ.
 
 ## Rules that must always hold
 

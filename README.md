@@ -67,12 +67,19 @@ Of the sets that this leaves free, the most worn are handed back.
 
 Fitting runs onto sets is bin packing, so the search gives up on a question after
 `--max-dead-ends` (100,000 by default). The report then says so, and marks any run that was dropped
-for that reason. If a run is known not to fit, but the search gave up on why, the report says that
-and blames nothing.
+for that reason. Runs of a lower rank may then get the tires that it could have had. If a run is
+known not to fit, but the search gave up on why, the report says that and blames nothing.
 
-Generated weekends of 13 sets and 20 runs took under 0.2 s and never gave up. With 30 runs, 3 in 80
-did. One of 100 sets and 150 runs took 20 s, and gave up only on fresher tires, other plans or a
-drop's reason.
+What makes it hard is many runs on one compound. On generated weekends, with half of the sets used,
+or all of them where there's one compound:
+
+| Sets | Compounds | Runs | Gave up on something | Dropped a run for that | Slowest |
+|-|-|-|-|-|-|
+| 13 | 3 | 30 | 0 of 200 | 0 | 0.2 s |
+| 13 | 3 | 60 | 26 of 200 | 7 | 2 s |
+| 13 | 1 | 24 | 2 of 80 | 0 | 1 s |
+| 13 | 1 | 30 | 42 of 80 | 7 | 7 s |
+| 100 | 3 | 150 | 4 of 4 | 0 | 17 s |
 
 ## As a library
 
@@ -115,7 +122,8 @@ terms of the request as it was entered and the report as it's returned.
 - The report shows all of the allocation that was checked, and nothing else.
 
 The proofs start at a `Request` and stop at a `Report`. They don't say that a call returns, or that
-its allocation is a good one: a search that dropped every optional run would meet them.
+its allocation is a good one. A search that dropped every optional run would meet them, and so would
+one that called every valid weekend impossible, or always gave up.
 
 ### Only tested
 
@@ -124,10 +132,12 @@ its allocation is a good one: a search that dropped every optional run would mee
 | An allocation is found whenever there is one, and follows the order above | Against a model that tries every allocation, on 2,000 fixed weekends and on generated ones. They have 2 to 5 compounds, and up to 8 sets and 9 runs |
 | A run is dropped only if it can't fit, or else the report says that the search gave up | Against that model, at the default limit, and at each from 0 to 99 until the search stops giving up |
 | The reason for a drop, or for an impossible weekend, is true | The same |
-| The same three hold at a real size | On 100 fixed weekends of 13 to 20 sets and 12 to 28 runs, at the default limit. A plain search confirms that nothing which was refused would fit |
+| The same three hold at a real size | On 100 fixed weekends of 13 to 20 sets and 12 to 28 runs, and 100 with six runs and eight hand-backs, at the default limit. A plain search confirms that nothing which was refused would fit |
+| Used sets and hand-backs don't make the search give up | On 500 fixed weekends of six runs, 12 to 24 sets and up to 16 hand-backs |
 | The most worn free sets are handed back | Against every other choice, on drawn weekends of up to 20 sets |
 | The packing's shortcuts lose no answer | Against a plain search, on 3,000 packings of three sets |
 | The JSON is read, and the report printed, faithfully | By examples, and by scripts that act out what the built program prints for a grand prix and for 300 runs. They need Python 3 |
+| Another project can use the library | By a script that adds it to a new one, and runs the program above |
 
 Larger weekends' reports are acted out, but nothing checks that they're the best, or that their
 reasons are true.
