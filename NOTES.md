@@ -2,44 +2,54 @@
 
 ## Open questions about the spec
 
-- **Are the protected race plans alternatives?** Taken as yes: the car races one of them, so two
-  plans may count on the same set. Within a plan, each stint has a set of its own.
-- **May a qualifying run break a protected plan?** The spec only says that an optional practice run
-  can't. Taken as no, so runs of every session are treated alike, and only their ranks differ.
-- **What is a run that isn't optional?** Taken as one marked `required`. If it can't be fitted
-  beside the protected plans and the hand-backs, there's no allocation, and the error says why.
-- **What are suitable tires?** Taken as the requested compound, no more worn at the start than the
-  request allows, and able to finish within the lap limit and 100% wear.
-- **Is there one race?** Taken as yes, after every session and hand-back. A sprint can be entered as
-  a session with a required run.
-- **What if the search gives up on an optional run?** Taken as dropping it, saying so, and going on,
-  so a lower rank may get its tires. The alternative is to give no allocation at all.
-- **Which free sets are handed back?** Taken as the most worn. The alternative is those with the
-  fewest laps left, which can be other sets when lap limits or wear rates differ.
+- **When we look for a refusal's reason, may a required run go back to a choice that it was
+  refused?** Taken as no, just as a dropped run stays dropped. It only matters while that run waits
+  for a fallback of a worse rank, and it changes no grant. The alternative would blame the plan or
+  hand-back that cost the required run its earlier choice, where we say that it outranks.
 
 ## Rules that must always hold
 
 1. A set that we've handed back never runs again, in a session or in the race.
 2. Each hand-back has exactly the required number of sets, of the compounds that it takes.
 3. No set goes over its lap limit or wears past 100%, whichever race plan we use.
-4. Every protected race plan has a suitable set for each stint. A run that would take that away is
-   refused.
-5. A run that goes ahead gets the tires that it asked for, and a required run is never dropped.
-6. A run is dropped only if it can't fit beside what outranks it, or else the report says that the
-   search gave up.
-7. The reason that's given for a drop is true. If the search gave up on finding it, the report says
-   only that the run can't fit.
+4. Every protected race plan has a suitable set for each stint. A choice that would take that away
+   is refused, in any session.
+5. A run is driven once at most, exactly as one of its choices asks, and a required run is never
+   dropped.
+6. A run falls back only if each earlier choice can't fit beside what outranks it, and is dropped
+   only if none can, or else the report says that the search gave up. Required runs outrank every
+   choice, but only as far as they need some choice.
+7. The reason that's given for refusing a choice is true, as things stood at its turn. If the search
+   gave up on finding it, the report says only that the choice can't fit.
+8. A request without fallbacks gets exactly the answer that it got before there were any.
 
 ## Other rules
 
-- Of two runs with the same rank, the one that's driven first wins.
-- A run is driven whole, on one set, or dropped. It's never shortened or moved to another compound.
+- A run's choices are the run as entered, and then its fallbacks. A fallback inherits only its rank,
+  from the choice before it, and a better rank than that is bad input.
+- All choices take turns by rank. In a tie the run that's driven first goes first, with its choices
+  in order. A grant is never withdrawn.
+- Any of its choices satisfies a required run. If no mix fits, the error names the first required
+  run, by its first choice's rank, that can't join those before it, with its first choice's reason.
+- If the search gives up on a choice, the run's next choice still gets its turn. There's no
+  allocation for that reason only if it can't find a required run any choice.
+- When fresh tires are shared, a run counts at the rank of the choice that it got.
+- The Fallbacks table has each choice that was tried, for a run that has fallbacks and missed its
+  first. A dropped run is listed once, with its first choice's rank and reason.
+- A choice is driven whole, on one set.
+- There's one race, after every session and hand-back. A sprint is entered as a session with a
+  required run.
+- The race plans are alternatives, so two may count on the same set. Within a plan, each stint has a
+  set of its own.
+- Suitable tires are of the requested compound, no more worn at the start than the request allows,
+  and able to finish within the lap limit and 100% wear.
 - Nothing can insist on a used set. `new` means no wear at all, and overrides `max_start_wear`.
 - A set that arrives with `laps_done` and no `wear` is worn at its compound's rate. One that's
   already past a limit, or has laps and 0 wear, is bad input.
 - A lap count or limit is at most 100,000, which is as long as a set lasts at the smallest wear rate.
+  No weekend is refused for its size.
 - Names are compared exactly. They're unique within their kind, and a run's within its session.
 - A hand-back before any running is entered as a first session with no runs.
-- A dropped run's reason names the first protected plan that, together with those listed before it,
-  is in its way. If it wouldn't fit even with no plans, the reason is the hand-backs, and failing
+- A refused choice's reason names the first protected plan that, together with those listed before
+  it, is in its way. If it wouldn't fit even with no plans, the reason is the hand-backs, and failing
   that, the runs that outrank it.
