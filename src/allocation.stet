@@ -1,7 +1,7 @@
 // The rules that every allocation obeys. The search only proposes an Assignment, and nothing is
 // reported unless `Allocation.of` accepts it.
 import ./request { Percent }
-import ./weekend { Need, TireSet, Weekend, worn_out }
+import ./weekend { Need, Run, TireSet, Weekend, worn_out }
 
 // A set's laps and wear at one point of the weekend.
 pub data Condition { laps: Int, wear: Percent }
@@ -22,8 +22,11 @@ pub fn can_do(set: TireSet, condition: Condition, need: Need) -> Bool {
     and end.wear <= worn_out
 }
 
+// Which of its choices a run gets, and on which set.
+pub data Drive { choice: Size, set: Size }
+
 pub data Assignment {
-  run_sets: List<Size?>,          // Each run's set, or none if the run is dropped.
+  drives: List<Drive?>,           // For each run, or none if the run is dropped.
   stint_sets: List<List<Size>?>,  // Each plan's sets by stint, or none if it can't be raced.
   handed_back_at: List<Size?>,    // Each set's hand-back, or none if the team keeps it.
 }
@@ -31,17 +34,19 @@ pub data Assignment {
 // Returns the set's condition after the weekend's first `run_count` runs.
 pub fn condition_after(
   weekend: Weekend,
-  run_sets: [Size?],
+  drives: [Drive?],
   set: Size,
   run_count: Size,
 ) -> Condition {
-  require set < weekend.sets.size, run_count <= weekend.runs.size, run_count <= run_sets.size
-  claim result.laps == laps_after(weekend, run_sets, set, run_count)
-  claim result.wear.units == wear_after(weekend, run_sets, set, run_count)
+  require set < weekend.sets.size, run_count <= weekend.runs.size, run_count <= drives.size
+  claim result.laps == laps_after(weekend, drives, set, run_count)
+  claim result.wear.units == wear_after(weekend, drives, set, run_count)
 
   var condition = Condition.on_arrival(weekend.sets[set])
   for run in 0..run_count {
-    if run_sets[run] == set { condition = condition.after(weekend.runs[run].need) }
+    if drives[run] is some(drive) and drive.set == set {
+      condition = condition.after(weekend.runs[run].choices[drive.choice].need)
+    }
   }
 
   condition
@@ -70,18 +75,21 @@ pub fn Allocation.of(take weekend: Weekend, take assignment: Assignment) -> Allo
 // Returns the set's condition as the run starts. The race starts at `weekend.runs.size`.
 pub fn Allocation.condition_before(self, set: Size, run: Size) -> Condition {
   require set < @weekend.sets.size, run <= @weekend.runs.size
-  claim result.laps == laps_after(@weekend, @assignment.run_sets, set, run)
-  claim result.wear.units == wear_after(@weekend, @assignment.run_sets, set, run)
+  claim result.laps == laps_after(@weekend, @assignment.drives, set, run)
+  claim result.wear.units == wear_after(@weekend, @assignment.drives, set, run)
 
-  condition_after(@weekend, @assignment.run_sets, set, run)
+  condition_after(@weekend, @assignment.drives, set, run)
 }
 
 // Tests that there's one entry for everything, and that each refers to something that exists.
 fn is_well_formed(weekend: Weekend, assignment: Assignment) -> Bool {
-  assignment.run_sets.size == weekend.runs.size
+  assignment.drives.size == weekend.runs.size
     and assignment.stint_sets.size == weekend.plans.size
     and assignment.handed_back_at.size == weekend.sets.size
-    and assignment.run_sets.all(given => given is not some(set) or set < weekend.sets.size)
+    and every run, given in assignment.drives {
+      given is not some(drive)
+        or (drive.choice < weekend.runs[run].choices.size and drive.set < weekend.sets.size)
+    }
     and assignment.handed_back_at.all(at => at is not some(due) or due < weekend.hand_backs.size)
     and every plan, given in assignment.stint_sets {
       given is not some(sets)
@@ -111,9 +119,9 @@ fn check_runs(weekend: Weekend, assignment: Assignment) -> Bool {
   claim result == every run in 0..weekend.runs.size { run_is_served(weekend, assignment, run) }
 
   for at, run in weekend.runs {
-    if assignment.run_sets[at] is some(set) {
-      start = condition_after(weekend, assignment.run_sets, set, at)
-      if not can_do(weekend.sets[set], start, run.need) { return false }
+    if assignment.drives[at] is some(Drive { choice, set }) {
+      start = condition_after(weekend, assignment.drives, set, at)
+      if not can_do(weekend.sets[set], start, run.choices[choice].need) { return false }
       if assignment.handed_back_at[set] is some(due)
           and weekend.hand_backs[due].after_session < run.session {
         return false
@@ -134,7 +142,7 @@ fn check_plans(weekend: Weekend, assignment: Assignment) -> Bool {
     if assignment.stint_sets[at] is some(sets) {
       for stint, set in sets {
         if assignment.handed_back_at[set] is not none or sets[..stint].has(set) { return false }
-        start = condition_after(weekend, assignment.run_sets, set, weekend.runs.size)
+        start = condition_after(weekend, assignment.drives, set, weekend.runs.size)
         if not can_do(weekend.sets[set], start, plan.stints[stint]) { return false }
       }
     } else if plan.is_protected {
@@ -172,9 +180,9 @@ spec fn run_is_served(weekend: Weekend, assignment: Assignment, at: Int) -> Bool
   require is_well_formed(weekend, assignment), 0 <= at < weekend.runs.size
 
   run = weekend.runs[at]
-  set = assignment.run_sets[at] else return not run.is_required
-  is_suitable(weekend, assignment.run_sets, set, at, run.need)
-    and if assignment.handed_back_at[set] is some(due) {
+  drive = assignment.drives[at] else return not run.is_required
+  is_suitable(weekend, assignment.drives, drive.set, at, run.choices[drive.choice].need)
+    and if assignment.handed_back_at[drive.set] is some(due) {
       run.session <= weekend.hand_backs[due].after_session
     }
 }
@@ -187,72 +195,74 @@ spec fn plan_is_served(weekend: Weekend, assignment: Assignment, at: Int) -> Boo
   every stint, set in sets {
     assignment.handed_back_at[set] is none
       and every earlier in 0..stint { sets[earlier] != set }
-      and is_suitable(weekend, assignment.run_sets, set, weekend.runs.size, plan.stints[stint])
+      and is_suitable(weekend, assignment.drives, set, weekend.runs.size, plan.stints[stint])
   }
 }
 
 spec fn is_suitable(
   weekend: Weekend,
-  run_sets: [Size?],
+  drives: [Drive?],
   set: Int,
   run_count: Int,
   need: Need,
 ) -> Bool {
   require 0 <= set < weekend.sets.size,
     0 <= run_count <= weekend.runs.size,
-    run_count <= run_sets.size
+    run_count <= drives.size
 
-  laps = laps_after(weekend, run_sets, set, run_count)
-  wear = wear_after(weekend, run_sets, set, run_count)
+  laps = laps_after(weekend, drives, set, run_count)
+  wear = wear_after(weekend, drives, set, run_count)
   weekend.sets[set].compound == need.compound
     and wear <= need.max_start_wear.units
     and laps + need.laps <= weekend.sets[set].lap_limit
     and wear + need.wear.units <= 100_000
 }
 
-pub spec fn laps_after(weekend: Weekend, run_sets: [Size?], set: Int, run_count: Int) -> Int {
+// What the run puts on the set, or none if it isn't driven there.
+spec fn need_on(set: Int, run: Run, given: Drive?) -> Need? {
+  drive = try given
+  if drive.set != set { return none }
+  run.choices.get(drive.choice)?.need
+}
+
+pub spec fn laps_after(weekend: Weekend, drives: [Drive?], set: Int, run_count: Int) -> Int {
   require 0 <= set < weekend.sets.size,
     0 <= run_count <= weekend.runs.size,
-    run_count <= run_sets.size
+    run_count <= drives.size
 
   if run_count == 0 { return weekend.sets[set].laps_done }
   last = run_count - 1
-  added = if run_sets[last] is some(used) and used == set {
-    weekend.runs[last].need.laps
-  } else {
-    0
-  }
-
-  laps_after(weekend, run_sets, set, last) + added
+  added = if need_on(set, weekend.runs[last], drives[last]) is some(need) { need.laps } else { 0 }
+  laps_after(weekend, drives, set, last) + added
 }
 
 // This is in thousandths of a percent.
-pub spec fn wear_after(weekend: Weekend, run_sets: [Size?], set: Int, run_count: Int) -> Int {
+pub spec fn wear_after(weekend: Weekend, drives: [Drive?], set: Int, run_count: Int) -> Int {
   require 0 <= set < weekend.sets.size,
     0 <= run_count <= weekend.runs.size,
-    run_count <= run_sets.size
+    run_count <= drives.size
 
   if run_count == 0 { return weekend.sets[set].wear.units }
   last = run_count - 1
-  added = if run_sets[last] is some(used) and used == set {
-    weekend.runs[last].need.wear.units
+  added = if need_on(set, weekend.runs[last], drives[last]) is some(need) {
+    need.wear.units
   } else {
     0
   }
 
-  wear_after(weekend, run_sets, set, last) + added
+  wear_after(weekend, drives, set, last) + added
 }
 
 // The rules above look at one run at a time. This says that no set is over its limits at any point,
 // including the sets that never run.
 pub proof fn no_set_is_overused(allocation: Allocation, set: Size, run_count: Size) {
   spec weekend = allocation.weekend
-  spec run_sets = allocation.assignment.run_sets
+  spec drives = allocation.assignment.drives
 
   require set < weekend.sets.size, run_count <= weekend.runs.size
 
-  claim laps_after(weekend, run_sets, set, run_count) <= weekend.sets[set].lap_limit
-  claim wear_after(weekend, run_sets, set, run_count) <= 100_000
+  claim laps_after(weekend, drives, set, run_count) <= weekend.sets[set].lap_limit
+  claim wear_after(weekend, drives, set, run_count) <= 100_000
 
   if run_count > 0 { no_set_is_overused(allocation, set, run_count - 1) }
 }

@@ -1,4 +1,5 @@
-import ./samples { race_plan, sample_request, session, soft_run, stint }
+import ./samples { first_choices, race_plan, sample_request, session, soft_run, stint }
+import ./weekend { Choice }
 
 fn sample() -> Weekend {
   Weekend.of(
@@ -14,7 +15,7 @@ fn sample() -> Weekend {
 }
 
 const sound = Assignment {
-  run_sets: [0, 0, 1],
+  drives: first_choices([0, 0, 1]),
   stint_sets: [[1, 2, 3]],
   handed_back_at: [0, none, none, none],
 }
@@ -30,8 +31,12 @@ test "a set may be used right up to its lap limit" {
 }
 
 test "a set that was handed back can't run or race" {
-  expect not accepts(Assignment { ..sound, run_sets: [none, none, 0] })
-  expect not accepts(Assignment { ..sound, run_sets: [none, none, 1], stint_sets: [[0, 2, 3]] })
+  expect not accepts(Assignment { ..sound, drives: first_choices([none, none, 0]) })
+  expect not accepts(Assignment {
+    ..sound,
+    drives: first_choices([none, none, 1]),
+    stint_sets: [[0, 2, 3]],
+  })
 }
 
 test "a hand-back has its exact count, of its own compounds" {
@@ -62,12 +67,12 @@ test "a protected plan has a suitable set of its own for each stint" {
   expect not accepts(Assignment { ..sound, stint_sets: [none] })
   expect not accepts(Assignment { ..sound, stint_sets: [[2, 2, 3]] })
   expect not accepts(Assignment { ..sound, stint_sets: [[1, 3, 2]] })
-  expect not accepts(Assignment { ..sound, run_sets: [2, 0, 1] })
+  expect not accepts(Assignment { ..sound, drives: first_choices([2, 0, 1]) })
 }
 
 test "only an optional run may be dropped, and a run that asks for a new set gets one" {
-  expect accepts(Assignment { ..sound, run_sets: [none, none, 1] })
-  expect not accepts(Assignment { ..sound, run_sets: [0, 0, none] })
+  expect accepts(Assignment { ..sound, drives: first_choices([none, none, 1]) })
+  expect not accepts(Assignment { ..sound, drives: first_choices([0, 0, none]) })
 
   var weekend = sample()
   weekend.sets[1].wear = 0.001
@@ -75,7 +80,23 @@ test "only an optional run may be dropped, and a run that asks for a new set get
 }
 
 test "an assignment with missing or unknown entries is refused" {
-  expect not accepts(Assignment { ..sound, run_sets: [0, 0] })
-  expect not accepts(Assignment { ..sound, run_sets: [0, 4, 1] })
+  expect not accepts(Assignment { ..sound, drives: first_choices([0, 0]) })
+  expect not accepts(Assignment { ..sound, drives: first_choices([0, 4, 1]) })
   expect not accepts(Assignment { ..sound, stint_sets: [[1, 2]] })
+}
+
+test "a run is held to the choice that it's given, and wears its set by that" {
+  var weekend = sample()
+  need = Need { compound: 0, max_start_wear: 20, laps: 4, wear: 10 }
+  weekend.runs[1].choices.push(Choice { rank: 3, need })
+
+  var assignment = sound
+  assignment.drives[1] = Drive { choice: 1, set: 0 }
+  allocation = Allocation.of(weekend, assignment) else panic("it obeys the rules")
+  expect allocation.condition_before(0, 3) == Condition { laps: 9, wear: 30 }
+  expect not accepts(assignment, sample())
+
+  weekend.runs[1].choices[1].need.max_start_wear = 19.999
+  expect not accepts(assignment, weekend)
+  expect accepts(sound, weekend)
 }

@@ -3,12 +3,17 @@
 // Compounds affect each other only through the hand-backs. So this shares those out among the
 // compounds by a matching, and packs each compound on its own. If one can't spare its share, it
 // offers less to the next matching.
+import ./allocation { Drive }
 import ./hand_backs { Spare }
 import ./packing { Budget, GaveUp, Job, Load }
 import ./weekend { Need, TireSet, Weekend }
 
+// One of a run's choices, and what it needs. That's a fresher set than was entered, once the run
+// has been given one.
+pub data Wish { choice: Size, need: Need }
+
 // What has to fit. A run or a plan that's none is left out.
-pub data Demands { runs: List<Need?>, plans: List<List<Need>?>, has_hand_backs: Bool = true }
+pub data Demands { runs: List<Wish?>, plans: List<List<Need>?>, has_hand_backs: Bool = true }
 
 pub fn Demands.nothing(weekend: Weekend) -> Demands {
   Demands {
@@ -17,9 +22,9 @@ pub fn Demands.nothing(weekend: Weekend) -> Demands {
   }
 }
 
-pub fn Demands.with_run(self, run: Size, need: Need) -> Demands {
+pub fn Demands.with_run(self, run: Size, wish: Wish) -> Demands {
   var more = self
-  more.runs[run] = need
+  more.runs[run] = wish
   more
 }
 
@@ -30,7 +35,7 @@ pub fn Demands.with_plan(self, plan: Size, take stints: List<Need>) -> Demands {
 }
 
 // Sets for the demands, which leave enough others for the hand-backs.
-pub data Fit { run_sets: List<Size?>, stint_sets: List<List<Size>?> }
+pub data Fit { drives: List<Drive?>, stint_sets: List<List<Size>?> }
 
 pub type Answer = fits(Fit) | impossible | gave_up
 
@@ -96,7 +101,7 @@ fn Fitter.search(edit self, demands: Demands) -> Answer {
 fn jobs_by_compound(demands: Demands, compound_count: Size) -> List<List<Job>> {
   var jobs = List.filled(compound_count, List<Job>())
   for time, run in demands.runs {
-    if run is some(need) { jobs[need.compound].push(:run(time, need)) }
+    if run is some(wish) { jobs[wish.need.compound].push(:run(time, wish.need)) }
   }
 
   for plan, wanted in demands.plans {
@@ -196,7 +201,7 @@ fn Fitter.pack(edit self, edit question: Question, compound: Size, share: Share)
 
 fn Fitter.fit_found(edit self, edit question: Question, demands: Demands, shares: [Share]) -> Fit {
   var fit = Fit {
-    run_sets: List.filled(demands.runs.size, none),
+    drives: List.filled(demands.runs.size, none),
     stint_sets: demands.plans.map(plan => plan.map(stints => List.filled(stints.size, Size(0)))),
   }
 
@@ -206,7 +211,8 @@ fn Fitter.fit_found(edit self, edit question: Question, demands: Demands, shares
       set = @stocks[compound].ids[at]
       for job in load {
         match job {
-          :run(time, _) => fit.run_sets[time] = set
+          :run(time, _) =>
+            fit.drives[time] = demands.runs[time].map(wish => Drive { choice: wish.choice, set })
           :stint(plan, stint, _) => {
             edit sets = fit.stint_sets[plan] else panic("a stint comes from a demanded plan")
             sets[stint] = set

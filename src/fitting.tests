@@ -1,11 +1,11 @@
 import ./request { HandBack, Request, Session }
-import ./samples { race_plan, sample_request, session, soft_run, stint }
+import ./samples { first_choices, race_plan, sample_request, session, soft_run, stint }
 
 fn fit_everything(entered: Request, max_dead_ends: Size = 1000) -> Answer {
   whole = Weekend.of(entered)
   var fitter = Fitter.new(whole, max_dead_ends)
   answer = fitter.fit(Demands {
-    runs: whole.runs.map(run => some(run.need)),
+    runs: whole.runs.map(run => some(Wish { choice: 0, need: run.choices[0].need })),
     plans: whole.plans.map(plan => some(plan.stints)),
   })
 
@@ -19,7 +19,7 @@ test "sets are named by their place in the weekend, not in their compound" {
     [session("FP1", [soft_run("run", 1, 5)])],
     [race_plan("A", [stint("soft", 15), stint("hard", 30)])],
   )
-  expect fit_everything(entered) == :fits(Fit { run_sets: [1], stint_sets: [[1, 0]] })
+  expect fit_everything(entered) == :fits(Fit { drives: first_choices([1]), stint_sets: [[1, 0]] })
 }
 
 test "a hand-back is shared among the compounds that can spare a set" {

@@ -35,9 +35,9 @@ fn spares(weekend: Weekend, fit: Fit) -> List<Spare> {
   }
 
   for at, run in weekend.runs {
-    id = fit.run_sets[at] else continue
-    sets[id].wear += run.need.wear
-    sets[id].last_session = run.session
+    drive = fit.drives[at] else continue
+    sets[drive.set].wear += run.choices[drive.choice].need.wear
+    sets[drive.set].last_session = run.session
   }
 
   sets.filter(set => not fit.stint_sets.any(plan => plan is some(ids) and ids.has(set.id)))

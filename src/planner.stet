@@ -1,10 +1,10 @@
 // Settles who gets tires, in order of priority. Each decision stands, but the sets that meet it are
 // chosen afresh for each later one, so an early choice of set never costs a run.
-import ./allocation { Allocation, Assignment, Condition, can_do, condition_after }
-import ./fitting { Demands, Fit, Fitter }
+import ./allocation { Allocation, Assignment, Condition, Drive, can_do, condition_after }
+import ./fitting { Demands, Fit, Fitter, Wish }
 import ./hand_backs
 import ./request { Percent, Wear }
-import ./weekend { Need, Weekend }
+import ./weekend { Weekend }
 
 // Why a run got no tires.
 pub type Refusal =
@@ -60,12 +60,12 @@ pub type Outcome {
   pub readonly refusals: List<Refusal?>,  // For each run.
   pub readonly is_exhaustive: Bool,       // False if the search gave up on any question.
 }
-  claim explains_each_drop(@refusals, @allocation.assignment.run_sets)
+  claim explains_each_drop(@refusals, @allocation.assignment.drives)
 
 // Tests that each run has either a set or a reason why not.
-fn explains_each_drop(refusals: [Refusal?], run_sets: [Size?]) -> Bool {
-  refusals.size == run_sets.size
-    and every run, refusal in refusals { (refusal is none) != (run_sets[run] is none) }
+fn explains_each_drop(refusals: [Refusal?], drives: [Drive?]) -> Bool {
+  refusals.size == drives.size
+    and every run, refusal in refusals { (refusal is none) != (drives[run] is none) }
 }
 
 pub fn allocate(weekend: Weekend, max_dead_ends: Size) -> Outcome {
@@ -78,13 +78,13 @@ pub fn allocate(weekend: Weekend, max_dead_ends: Size) -> Outcome {
   planner.keep_other_plans()
 
   assignment = Assignment {
-    run_sets: planner.fit.run_sets,
+    drives: planner.fit.drives,
     stint_sets: planner.fit.stint_sets,
     handed_back_at: hand_backs.pick(weekend, planner.fit),
   }
 
   allocation = Allocation.of(weekend, assignment) else panic("the search's answer breaks a rule")
-  if not explains_each_drop(refusals, allocation.assignment.run_sets) {
+  if not explains_each_drop(refusals, allocation.assignment.drives) {
     panic("the runs without a set aren't the ones that were refused")
   }
 
@@ -133,16 +133,17 @@ fn Planner.protect_plans(edit self) {
 // Required runs come first, and then it goes by rank. Of two equal runs, the earlier wins.
 fn runs_by_priority(weekend: Weekend) -> List<Size> {
   runs: List<Size> = List.filled_by(weekend.runs.size, at => at)
-  runs.sorted_by(at => (not weekend.runs[at].is_required, weekend.runs[at].rank))
+  runs.sorted_by(at => (not weekend.runs[at].is_required, weekend.runs[at].choices[0].rank))
 }
 
 fn Planner.admit_runs(edit self) -> List<Refusal?> {
   var refusals = List<Refusal?>.filled(@weekend.runs.size, none)
   for at in runs_by_priority(@weekend) {
     run = @weekend.runs[at]
-    refusal: Refusal = match @ask(@granted.with_run(at, run.need)) {
+    wish = Wish { choice: 0, need: run.choices[0].need }
+    refusal: Refusal = match @ask(@granted.with_run(at, wish)) {
       :granted => continue
-      :impossible => @explain_refusal(at)
+      :impossible => @explain_refusal(at, wish)
       :gave_up => :search_gave_up
     }
 
@@ -160,13 +161,12 @@ fn Planner.admit_runs(edit self) -> List<Refusal?> {
 // Lifts the protected plans, last first, and then the hand-backs, and blames the one whose going
 // lets the run fit. That takes knowing that the run didn't fit just before, which a search that
 // gave up doesn't show.
-fn Planner.explain_refusal(edit self, run: Size) -> Refusal {
-  need = @weekend.runs[run].need
-  if not @weekend.sets.any(set => can_do(set, Condition.on_arrival(set), need)) {
+fn Planner.explain_refusal(edit self, run: Size, wish: Wish) -> Refusal {
+  if not @weekend.sets.any(set => can_do(set, Condition.on_arrival(set), wish.need)) {
     return :no_suitable_set
   }
 
-  var demands = @granted.with_run(run, need), is_ruled_out = true
+  var demands = @granted.with_run(run, wish), is_ruled_out = true
   for at, plan in reverse @weekend.plans {
     if not plan.is_protected { continue }
     demands.plans[at] = none
@@ -218,7 +218,11 @@ fn Planner.freshen(edit self, claimant: Claimant) {
 
 fn Planner.granted_with_limit(self, claimant: Claimant, max_start_wear: Wear) -> Demands {
   match claimant {
-    :run(run) => @granted.with_run(run, Need { ..@weekend.runs[run].need, max_start_wear })
+    :run(run) => {
+      var wish = @granted.runs[run] else panic("only a granted run is freshened")
+      wish.need.max_start_wear = max_start_wear
+      @granted.with_run(run, wish)
+    }
     :stint(plan, stint) => {
       var stints = @granted.plans[plan] else panic("only a granted plan is freshened")
       stints[stint].max_start_wear = max_start_wear
@@ -229,12 +233,12 @@ fn Planner.granted_with_limit(self, claimant: Claimant, max_start_wear: Wear) ->
 
 fn Planner.start_wear(self, claimant: Claimant) -> Percent {
   (given, run_count) = match claimant {
-    :run(run) => (@fit.run_sets[run], run)
+    :run(run) => (@fit.drives[run]?.set, run)
     :stint(plan, stint) => (@fit.stint_sets[plan].map(sets => sets[stint]), @weekend.runs.size)
   }
 
   set = given else panic("whatever is granted has a set")
-  condition_after(@weekend, @fit.run_sets, set, run_count).wear
+  condition_after(@weekend, @fit.drives, set, run_count).wear
 }
 
 // A plan that isn't protected comes last, so it's kept only if that costs nobody a run or a

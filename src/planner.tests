@@ -1,6 +1,6 @@
 import ./drawing { random_request }
 import ./request { Laps, Request }
-import ./samples { race_plan, sample_request, session, soft_run, stint }
+import ./samples { first_choices, race_plan, sample_request, session, soft_run, stint }
 
 fn outcome_of(entered: Request) -> Outcome { allocate(Weekend.of(entered), 1000) }
 
@@ -108,7 +108,7 @@ test "each reason has its own words" {
 }
 
 fn run_start_wear(outcome: Outcome, run: Size) -> Percent {
-  set = outcome.allocation.assignment.run_sets[run] else panic("the run was dropped")
+  set = outcome.allocation.assignment.drives[run]?.set else panic("the run was dropped")
   outcome.allocation.condition_before(set, run).wear
 }
 
@@ -131,11 +131,11 @@ test "a plan that isn't protected steers the hand-back, but gives way to a run" 
   plans = [race_plan("B", [stint("soft", 10)], protected: false)]
   kept = outcome_of(sample_request("S1 H1", [session("FP1", [soft_run("a", 1, 10)], 1)], plans))
   expect kept.allocation.assignment
-    == Assignment { run_sets: [0], stint_sets: [[0]], handed_back_at: [none, 0] }
+    == Assignment { drives: first_choices([0]), stint_sets: [[0]], handed_back_at: [none, 0] }
 
   lost = outcome_of(sample_request("S1 H1", [session("FP1", [soft_run("a", 1, 11)], 1)], plans))
   expect lost.allocation.assignment
-    == Assignment { run_sets: [0], stint_sets: [none], handed_back_at: [0, none] }
+    == Assignment { drives: first_choices([0]), stint_sets: [none], handed_back_at: [0, none] }
 }
 
 // No two sets are alike, and three go back after each session's one short run.

@@ -49,12 +49,12 @@ fn history(made: Allocation, set: Size) -> SetHistory {
   whole = made.weekend
   var outings = List<Outing>()
   for at, run in whole.runs {
-    spec done = positions_of(set, made.assignment.run_sets, at)
+    spec done = positions_of(set, run_sets(made), at)
 
     invariant outings.size == done.size
     invariant every each, outing in outings { outing.shows(made, set, done[each]) }
 
-    if made.assignment.run_sets[at] != set { continue }
+    if made.assignment.drives[at]?.set != set { continue }
     outings.push(Outing {
       session: whole.sessions[run.session],
       run: run.name,
@@ -118,7 +118,7 @@ fn dropped_runs(outcome: Outcome) -> List<DroppedRun> {
   whole = outcome.allocation.weekend
   var dropped = List<DroppedRun>()
   for at, run in whole.runs {
-    spec done = positions_of(none, outcome.allocation.assignment.run_sets, at)
+    spec done = positions_of(none, run_sets(outcome.allocation), at)
 
     invariant dropped.size == done.size
 
@@ -129,7 +129,7 @@ fn dropped_runs(outcome: Outcome) -> List<DroppedRun> {
     dropped.push(DroppedRun {
       session: whole.sessions[run.session],
       run: run.name,
-      rank: run.rank,
+      rank: run.choices[0].rank,
       reason,
     })
   }
@@ -155,7 +155,7 @@ internal spec fn Report.shows(self, outcome: Outcome) -> Bool {
 internal spec fn SetHistory.shows(self, made: Allocation, at: Size) -> Bool {
   whole = made.weekend
   set = whole.sets.get(at) else return false
-  runs = positions_of(at, made.assignment.run_sets, whole.runs.size)
+  runs = positions_of(at, run_sets(made), whole.runs.size)
   @name == set.name
     and whole.compounds.get(set.compound) == @compound
     and @lap_limit == set.lap_limit
@@ -202,7 +202,7 @@ internal spec fn Stint.shows(self, made: Allocation, set: Int, need: Need) -> Bo
 
 pub spec fn shows_drops(dropped: [DroppedRun], outcome: Outcome) -> Bool {
   made = outcome.allocation
-  runs = positions_of(none, made.assignment.run_sets, made.weekend.runs.size)
+  runs = positions_of(none, run_sets(made), made.weekend.runs.size)
   dropped.size == runs.size and every each, run in dropped { run.shows(outcome, runs[each]) }
 }
 
@@ -210,15 +210,20 @@ internal spec fn DroppedRun.shows(self, outcome: Outcome, at: Int) -> Bool {
   run = outcome.allocation.weekend.runs.get(at) else return false
   outcome.allocation.weekend.sessions.get(run.session) == @session
     and @run == run.name
-    and @rank == run.rank
+    and @rank == run.choices[0].rank
     and outcome.refusals[at] == @reason
 }
 
 pub spec fn is_condition(shown: Condition, made: Allocation, set: Int, run_count: Int) -> Bool {
   0 <= set < made.weekend.sets.size
     and 0 <= run_count <= made.weekend.runs.size
-    and shown.laps == laps_after(made.weekend, made.assignment.run_sets, set, run_count)
-    and shown.wear.units == wear_after(made.weekend, made.assignment.run_sets, set, run_count)
+    and shown.laps == laps_after(made.weekend, made.assignment.drives, set, run_count)
+    and shown.wear.units == wear_after(made.weekend, made.assignment.drives, set, run_count)
+}
+
+// Each run's set, or none if the run is dropped.
+pub spec fn run_sets(made: Allocation) -> [Size?] {
+  made.assignment.drives.map(drive => drive?.set)
 }
 
 // Lists where `wanted` is among the first `count` entries, in order.

@@ -1,4 +1,5 @@
 // Short ways to write requests in tests.
+import ./allocation { Drive }
 import ./request {
   Compound, HandBack, Laps, RacePlan, Rank, Request, Run, Session, SetCount, Stint, TireSet,
 }
@@ -45,4 +46,9 @@ pub fn stint(compound: Str, laps: Laps, new: Bool = false) -> Stint {
 
 pub fn race_plan(name: Str, take stints: List<Stint>, protected: Bool = true) -> RacePlan {
   RacePlan { name, protected, stints }
+}
+
+// Drives each run's first choice on the given set, or drops the run for none.
+pub fn first_choices(sets: [Size?]) -> List<Drive?> {
+  sets.map(given => given.map(set => Drive { choice: 0, set }))
 }

@@ -22,7 +22,12 @@ pub data TireSet { name: Text, compound: Size, lap_limit: Laps, laps_done: LapsD
 pub data Need { compound: Size, max_start_wear: Wear, laps: Laps, wear: AddedWear }
 pub type AddedWear = Percent where 0 < it <= 10_000_000
 
-pub data Run { name: Text, session: Size, rank: Rank, is_required: Bool, need: Need }
+pub data Run { name: Text, session: Size, is_required: Bool, choices: List<Choice> }
+  where choices.size > 0
+
+// One way to drive a run. Choice 0 is the run as it was entered.
+pub data Choice { rank: Rank, need: Need }
+
 pub data HandBack { after_session: Size, count: SetCount, compounds: List<Size> }
 pub data RacePlan { name: Text, is_protected: Bool, stints: List<Need> }
 
@@ -134,8 +139,8 @@ fn run_of(compounds: [request.Compound], run: request.Run, session: Size) -> Run
     wear_per_lap: run.wear_per_lap,
   }
 
-  need = need_of(compounds, stint)
-  Run { name: run.name, session, rank: run.rank, is_required: run.required, need }
+  first = Choice { rank: run.rank, need: need_of(compounds, stint) }
+  Run { name: run.name, session, is_required: run.required, choices: [first] }
 }
 
 fn hand_back_of(compounds: [request.Compound], due: request.HandBack, session: Size) -> HandBack {
@@ -248,9 +253,10 @@ pub spec fn Run.is_as_entered(
 ) -> Bool {
   @name == run.name
     and @session == session
-    and @rank == run.rank
     and @is_required == run.required
-    and @need.is_as_entered(compounds, run.ask(compounds))
+    and @choices.size == 1
+    and @choices[0].rank == run.rank
+    and @choices[0].need.is_as_entered(compounds, run.ask(compounds))
 }
 
 pub spec fn HandBack.is_as_entered(

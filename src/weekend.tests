@@ -39,16 +39,18 @@ test "defaults come from the compound, and what's given overrides them" {
       Run {
         name: "push",
         session: 0,
-        rank: 2,
         is_required: false,
-        need: Need { compound: 0, max_start_wear: 0, laps: 2, wear: 14 },
+        choices: [
+          Choice { rank: 2, need: Need { compound: 0, max_start_wear: 0, laps: 2, wear: 14 } },
+        ],
       },
       Run {
         name: "long",
         session: 1,
-        rank: 1,
         is_required: true,
-        need: Need { compound: 1, max_start_wear: 12.5, laps: 5, wear: 7.5 },
+        choices: [
+          Choice { rank: 1, need: Need { compound: 1, max_start_wear: 12.5, laps: 5, wear: 7.5 } },
+        ],
       },
     ],
     hand_backs: [

@@ -56,18 +56,18 @@ pub proof fn keeps_histories(entered: Request, outcome: Outcome, shown: Report) 
 
 spec fn is_unchanged(made: Allocation, set: Size, from: Int, to: Int) -> Bool {
   whole = made.weekend
-  run_sets = made.assignment.run_sets
+  drives = made.assignment.drives
   set < whole.sets.size
     and 0 <= from <= to <= whole.runs.size
-    and laps_after(whole, run_sets, set, from) == laps_after(whole, run_sets, set, to)
-    and wear_after(whole, run_sets, set, from) == wear_after(whole, run_sets, set, to)
+    and laps_after(whole, drives, set, from) == laps_after(whole, drives, set, to)
+    and wear_after(whole, drives, set, from) == wear_after(whole, drives, set, to)
 }
 
 // A set doesn't change before its first run, or between one of its runs and the next.
 proof fn rests_between_outings(made: Allocation, set: Size, count: Int) {
   require set < made.weekend.sets.size, 0 <= count <= made.weekend.runs.size
 
-  spec runs = positions_of(set, made.assignment.run_sets, count)
+  spec runs = positions_of(set, report.run_sets(made), count)
   claim is_unchanged(made, set, 0, runs.get(0) else count)
   claim every at, run in runs {
     is_unchanged(made, set, run + 1, runs.get(at + 1) else count)
@@ -129,7 +129,7 @@ proof fn run_names_differ(entered: Request, whole: Weekend) {
 
 proof fn shows_run(entered: Request, outcome: Outcome, shown: Report, at: Int, session: Text) {
   spec whole = outcome.allocation.weekend
-  spec run_sets = outcome.allocation.assignment.run_sets
+  spec run_sets = report.run_sets(outcome.allocation)
 
   require is_faithful(entered, outcome, shown), 0 <= at < whole.runs.size
   require whole.sessions.get(whole.runs[at].session) == session
