@@ -14,6 +14,7 @@ pub type Compound = request.Compound
 pub type TireSet = request.TireSet
 pub type Session = request.Session
 pub type Run = request.Run
+pub type Fallback = request.Fallback
 pub type HandBack = request.HandBack
 pub type RacePlan = request.RacePlan
 pub type Stint = request.Stint

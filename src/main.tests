@@ -68,3 +68,44 @@ test "damaged input doesn't crash or hang the library" (position: u16, new_byte:
     () => printing.format(tires.allocate(Request.from_json(input))) catch _ { "refused" },
   )
 }
+
+// Runs a weekend with one soft set, and one run of rank 2 that has these further fields.
+fn run_one_with(fields: Str) -> CommandResult {
+  input = """
+    \{"compounds": [\{"name": "soft", "lap_limit": 20, "wear_per_lap": 4}],
+     "sets": [\{"name": "S1", "compound": "soft"}],
+     "sessions": [\{"name": "FP1", "runs": [
+       \{"name": "A", "rank": 2, "compound": "soft", "laps": 3{fields}}
+     ]}]}
+    """
+  run_command("", input: input)
+}
+
+fn run_with_fallbacks(fallbacks: Str) -> CommandResult {
+  run_one_with(", \"fallbacks\": [{fallbacks}]")
+}
+
+test "a bad fallback exits with 2, and an empty list changes nothing" with scenarios {
+  with_tool(() => {
+    expect run_with_fallbacks(`{"compound": "wet", "laps": 3}`)
+      == failed(2, `no compound is named "wet"`)
+    expect run_with_fallbacks(`{"compound": "soft"}`)
+      == failed(2, `"sessions[0].runs[0].fallbacks[0].laps": is needed`)
+
+    unknown_field = failed(
+      2,
+      `"sessions[0].runs[0].fallbacks[0]": line 4: the name at column 106 isn't allowed here`,
+    )
+    expect run_with_fallbacks(`{"compound": "soft", "laps": 3, "required": true}`) == unknown_field
+    expect run_with_fallbacks(`{"compound": "soft", "laps": 3, "fallbacks": []}`) == unknown_field
+
+    expect run_with_fallbacks(`{"compound": "soft", "laps": 3, "rank": 1}`)
+      == failed(2, `fallback 1 of run "A" of FP1 has a better rank than the choice before it`)
+    expect run_with_fallbacks(
+      `{"compound": "soft", "laps": 3, "rank": 5}, {"compound": "soft", "laps": 2, "rank": 4}`
+    ) == failed(2, `fallback 2 of run "A" of FP1 has a better rank than the choice before it`)
+
+    expect run_with_fallbacks("") == run_one_with("")
+    expect run_with_fallbacks("").exit_code == 0
+  })
+}

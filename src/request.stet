@@ -56,6 +56,17 @@ pub data Run {
   new: Bool = false,
   max_start_wear: Wear = 100,
   wear_per_lap: WearRate? = none,  // The compound's, unless it's given.
+  fallbacks: List<Fallback> = [],  // Best first.
+}
+
+// What a run would settle for. It inherits none of the run's demands.
+pub data Fallback {
+  compound: Name,
+  laps: Laps,
+  new: Bool = false,
+  max_start_wear: Wear = 100,
+  wear_per_lap: WearRate? = none,
+  rank: Rank? = none,  // That of the choice before, unless it's given. It can't be better.
 }
 
 pub data HandBack {
@@ -93,6 +104,29 @@ internal spec fn Run.ask(self, compounds: [Compound]) -> Ask {
     laps: @laps,
     wear: rate_of(compounds, @compound, @wear_per_lap) * @laps,
   }
+}
+
+internal spec fn Fallback.ask(self, compounds: [Compound]) -> Ask {
+  Ask {
+    compound: @compound,
+    max_start_wear: if @new { 0 } else { @max_start_wear.units },
+    laps: @laps,
+    wear: rate_of(compounds, @compound, @wear_per_lap) * @laps,
+  }
+}
+
+// Choice 0 is the run as it was entered, and choice 1 is its first fallback.
+internal spec fn Run.ask_of(self, compounds: [Compound], choice: Int) -> Ask {
+  require 0 <= choice <= @fallbacks.size
+
+  if choice == 0 { @ask(compounds) } else { @fallbacks[choice - 1].ask(compounds) }
+}
+
+internal spec fn Run.rank_of(self, choice: Int) -> Int {
+  require 0 <= choice <= @fallbacks.size
+
+  if choice == 0 { return @rank }
+  if @fallbacks[choice - 1].rank is some(own) { own } else { @rank_of(choice - 1) }
 }
 
 internal spec fn Stint.ask(self, compounds: [Compound]) -> Ask {
@@ -157,8 +191,14 @@ pub spec fn TireSet.is_valid(self, compounds: [Compound]) -> Bool {
 
 pub spec fn Session.is_valid(self, compounds: [Compound]) -> Bool {
   are_distinct(@runs.map(run => run.name))
-    and every run in @runs { is_listed(compounds, run.compound) }
+    and every run in @runs { run.is_valid(compounds) }
     and every due in @hand_backs { due.is_valid(compounds) }
+}
+
+pub spec fn Run.is_valid(self, compounds: [Compound]) -> Bool {
+  is_listed(compounds, @compound) and every at, fallback in @fallbacks {
+    is_listed(compounds, fallback.compound) and @rank_of(at) <= @rank_of(at + 1)
+  }
 }
 
 pub spec fn HandBack.is_valid(self, compounds: [Compound]) -> Bool {

@@ -38,6 +38,7 @@ pub type Invalid =
   | already_over_limit(set: Text)
   | laps_without_wear(set: Text)
   | no_stints(plan: Text)
+  | rank_improves(session: Text, run: Text, fallback: Size)
 
 pub Invalid is Shown {
   fn text(self) -> Text {
@@ -47,6 +48,7 @@ pub Invalid is Shown {
       :already_over_limit(set) => "set \"{set}\" is already past its lap limit or 100% wear"
       :laps_without_wear(set) => "set \"{set}\" has done laps, so its wear can't be 0"
       :no_stints(plan) => "race plan \"{plan}\" has no stints"
+      :rank_improves(session, run, fallback) => "fallback {fallback} of run \"{run}\" of {session} has a better rank than the choice before it"
     }
   }
 }
@@ -70,7 +72,7 @@ pub fn Weekend.of(entered: Request) -> Weekend {
     invariant has_hand_backs_of(hand_backs, entered, at)
 
     check_unique("run of {session.name}", session.runs.map(run => run.name))
-    runs += session.runs.map(run => run_of(compounds, run, at))
+    runs += session.runs.map(run => run_of(compounds, run, at, session.name))
     hand_backs += session.hand_backs.map(due => hand_back_of(compounds, due, at))
   }
 
@@ -127,8 +129,13 @@ fn need_of(compounds: [request.Compound], stint: request.Stint) -> Need {
   }
 }
 
-fn run_of(compounds: [request.Compound], run: request.Run, session: Size) -> Run {
-  claim succeeds == is_listed(compounds, run.compound)
+fn run_of(
+  compounds: [request.Compound],
+  run: request.Run,
+  session: Size,
+  session_name: Str,
+) -> Run {
+  claim succeeds == run.is_valid(compounds)
   claim if succeeds { result.is_as_entered(compounds, run, session) }
 
   stint = request.Stint {
@@ -139,8 +146,24 @@ fn run_of(compounds: [request.Compound], run: request.Run, session: Size) -> Run
     wear_per_lap: run.wear_per_lap,
   }
 
-  first = Choice { rank: run.rank, need: need_of(compounds, stint) }
-  Run { name: run.name, session, is_required: run.required, choices: [first] }
+  var choices: List<Choice> = [Choice { rank: run.rank, need: need_of(compounds, stint) }]
+  for at, fallback in run.fallbacks {
+    rank = fallback.rank else choices[at].rank
+    if rank < choices[at].rank { fail Invalid.rank_improves(session_name, run.name, at + 1) }
+    choices.push(Choice { rank, need: need_of(compounds, stint_of(fallback)) })
+  }
+
+  Run { name: run.name, session, is_required: run.required, choices }
+}
+
+fn stint_of(fallback: request.Fallback) -> request.Stint {
+  request.Stint {
+    compound: fallback.compound,
+    laps: fallback.laps,
+    new: fallback.new,
+    max_start_wear: fallback.max_start_wear,
+    wear_per_lap: fallback.wear_per_lap,
+  }
 }
 
 fn hand_back_of(compounds: [request.Compound], due: request.HandBack, session: Size) -> HandBack {
@@ -254,9 +277,19 @@ pub spec fn Run.is_as_entered(
   @name == run.name
     and @session == session
     and @is_required == run.required
-    and @choices.size == 1
-    and @choices[0].rank == run.rank
-    and @choices[0].need.is_as_entered(compounds, run.ask(compounds))
+    and @choices.size == run.fallbacks.size + 1
+    and every at, choice in @choices { choice.is_as_entered(compounds, run, at) }
+}
+
+pub spec fn Choice.is_as_entered(
+  self,
+  compounds: [request.Compound],
+  run: request.Run,
+  at: Int,
+) -> Bool {
+  0 <= at <= run.fallbacks.size
+    and @rank == run.rank_of(at)
+    and @need.is_as_entered(compounds, run.ask_of(compounds, at))
 }
 
 pub spec fn HandBack.is_as_entered(

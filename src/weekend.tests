@@ -100,3 +100,28 @@ test "each mistake has its own words" {
   expect "{Invalid.laps_without_wear("S1")}" == `set "S1" has done laps, so its wear can't be 0`
   expect "{Invalid.no_stints("A")}" == `race plan "A" has no stints`
 }
+
+// The run that gets them has rank 2, and asks for a new set and its own wear rate.
+fn with_fallbacks(fallbacks: Str) -> Weekend {
+  sample_with(`"new": true`, `"new": true, "max_start_wear": 5, "fallbacks": [` + fallbacks + "]")
+}
+
+test "a fallback inherits only its rank, and that from the choice before it" {
+  fallbacks = """
+    \{"compound": "soft", "laps": 2},
+    \{"compound": "hard", "laps": 4, "rank": 5, "new": true, "wear_per_lap": 2},
+    \{"compound": "hard", "laps": 2, "max_start_wear": 30},
+    \{"compound": "soft", "laps": 1, "rank": 5}
+    """
+  expect with_fallbacks(fallbacks).runs[0].choices == [
+    Choice { rank: 2, need: Need { compound: 0, max_start_wear: 0, laps: 2, wear: 14 } },
+    Choice { rank: 2, need: Need { compound: 0, max_start_wear: 100, laps: 2, wear: 8 } },
+    Choice { rank: 5, need: Need { compound: 1, max_start_wear: 0, laps: 4, wear: 8 } },
+    Choice { rank: 5, need: Need { compound: 1, max_start_wear: 30, laps: 2, wear: 3 } },
+    Choice { rank: 5, need: Need { compound: 0, max_start_wear: 100, laps: 1, wear: 4 } },
+  ]
+}
+
+test "an empty list of fallbacks means none" {
+  expect with_fallbacks("") == Weekend.of(Request.from_json(sample))
+}
