@@ -109,3 +109,54 @@ test "a bad fallback exits with 2, and an empty list changes nothing" with scena
     expect run_with_fallbacks("").exit_code == 0
   })
 }
+
+// Q2 and Q3 both want the one new soft set, and Q3 would settle for it this worn.
+fn run_qualifying(max_start_wear: Str) -> CommandResult {
+  input = """
+    \{"compounds": [\{"name": "soft", "lap_limit": 20, "wear_per_lap": 4}],
+     "sets": [\{"name": "S1", "compound": "soft"}],
+     "sessions": [\{"name": "Quali", "runs": [
+       \{"name": "Q2", "rank": 1, "compound": "soft", "laps": 3, "new": true},
+       \{"name": "Q3", "rank": 2, "compound": "soft", "laps": 3, "new": true, "wear_per_lap": 5,
+        "fallbacks": [\{"compound": "soft", "laps": 3, "max_start_wear": {max_start_wear}}]}
+     ]}]}
+    """
+  run_command("", input: input)
+}
+
+test "a run that falls back is shown with its fallback's laps and wear" with scenarios {
+  stdout = """
+    Sets
+    Set  Compound  When   What             Laps          Wear
+    S1   soft      Quali  Q2               0 -> 3 of 20  0% -> 12%
+                   Quali  Q3 (fallback 1)  3 -> 6 of 20  12% -> 24%
+                   race   spare            6 of 20       24%
+
+    Hand-backs: none
+
+    Race plans: none
+
+    Dropped runs: none
+
+    """
+  with_tool(() => { expect run_qualifying("12") == CommandResult { stdout } })
+}
+
+test "a run whose every choice is refused is dropped once" with scenarios {
+  stdout = """
+    Sets
+    Set  Compound  When   What   Laps          Wear
+    S1   soft      Quali  Q2     0 -> 3 of 20  0% -> 12%
+                   race   spare  3 of 20       12%
+
+    Hand-backs: none
+
+    Race plans: none
+
+    Dropped runs
+    Session  Run  Rank  Why
+    Quali    Q3   2     the sets that could do it go to runs that outrank it
+
+    """
+  with_tool(() => { expect run_qualifying("11.999") == CommandResult { stdout } })
+}

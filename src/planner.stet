@@ -1,12 +1,12 @@
 // Settles who gets tires, in order of priority. Each decision stands, but the sets that meet it are
 // chosen afresh for each later one, so an early choice of set never costs a run.
-import ./allocation { Allocation, Assignment, Condition, Drive, can_do, condition_after }
+import ./allocation { Allocation, Assignment, Condition, can_do, condition_after }
 import ./fitting { Demands, Fit, Fitter, Wish }
 import ./hand_backs
 import ./request { Percent, Wear }
-import ./weekend { Weekend }
+import ./weekend { Run, Weekend }
 
-// Why a run got no tires.
+// Why one of a run's choices got no tires.
 pub type Refusal =
   | no_suitable_set
   | would_break_plan(plan: Text)
@@ -57,15 +57,16 @@ pub Undecided is Shown {
 
 pub type Outcome {
   pub readonly allocation: Allocation,
-  pub readonly refusals: List<Refusal?>,  // For each run.
-  pub readonly is_exhaustive: Bool,       // False if the search gave up on any question.
+  pub readonly refusals: List<List<Refusal>>,  // For each run, by choice.
+  pub readonly is_exhaustive: Bool,            // False if the search gave up on any question.
 }
-  claim explains_each_drop(@refusals, @allocation.assignment.drives)
+  claim explains_each_miss(@refusals, @allocation)
 
-// Tests that each run has either a set or a reason why not.
-fn explains_each_drop(refusals: [Refusal?], drives: [Drive?]) -> Bool {
-  refusals.size == drives.size
-    and every run, refusal in refusals { (refusal is none) != (drives[run] is none) }
+// Tests that each run has a reason for each choice before the one that it got, or for all of them.
+fn explains_each_miss(refusals: [List<Refusal>], made: Allocation) -> Bool {
+  refusals.size == made.weekend.runs.size and every at, run in made.weekend.runs {
+    refusals[at].size == (made.assignment.drives[at]?.choice else run.choices.size)
+  }
 }
 
 pub fn allocate(weekend: Weekend, max_dead_ends: Size) -> Outcome {
@@ -73,7 +74,8 @@ pub fn allocate(weekend: Weekend, max_dead_ends: Size) -> Outcome {
 
   var planner = Planner.new(weekend, max_dead_ends)
   planner.protect_plans()
-  refusals = planner.admit_runs()
+  planner.admit_required_runs()
+  refusals = planner.take_turns()
   planner.share_fresh_tires()
   planner.keep_other_plans()
 
@@ -84,8 +86,8 @@ pub fn allocate(weekend: Weekend, max_dead_ends: Size) -> Outcome {
   }
 
   allocation = Allocation.of(weekend, assignment) else panic("the search's answer breaks a rule")
-  if not explains_each_drop(refusals, allocation.assignment.drives) {
-    panic("the runs without a set aren't the ones that were refused")
+  if not explains_each_miss(refusals, allocation) {
+    panic("the choices that runs missed aren't the ones that were refused")
   }
 
   Outcome { allocation, refusals, is_exhaustive: not planner.fitter.has_given_up }
@@ -130,33 +132,58 @@ fn Planner.protect_plans(edit self) {
   }
 }
 
-// Required runs come first, and then it goes by rank. Of two equal runs, the earlier wins.
-fn runs_by_priority(weekend: Weekend) -> List<Size> {
-  runs: List<Size> = List.filled_by(weekend.runs.size, at => at)
-  runs.sorted_by(at => (not weekend.runs[at].is_required, weekend.runs[at].choices[0].rank))
+// One choice's turn to be granted.
+type Turn { run: Size, wish: Wish }
+
+// In a tie the earlier run goes first. Ranks never improve along a run's choices, so those stay in
+// order.
+fn turns_by_rank(weekend: Weekend) -> List<Turn> {
+  var turns = List<Turn>()
+  for at, run in weekend.runs {
+    for wish in wishes_of(run) { turns.push(Turn { run: at, wish }) }
+  }
+
+  turns.sorted_by(turn => weekend.runs[turn.run].choices[turn.wish.choice].rank)
 }
 
-fn Planner.admit_runs(edit self) -> List<Refusal?> {
-  var refusals = List<Refusal?>.filled(@weekend.runs.size, none)
-  for at in runs_by_priority(@weekend) {
-    run = @weekend.runs[at]
-    wish = Wish { choice: 0, need: run.choices[0].need }
-    refusal: Refusal = match @ask(@granted.with_run(at, wish)) {
+fn wishes_of(run: Run) -> List<Wish> {
+  List.filled_by(run.choices.size, choice => Wish { choice, need: run.choices[choice].need })
+}
+
+fn Planner.admit_required_runs(edit self) {
+  for turn in turns_by_rank(@weekend) {
+    run = @weekend.runs[turn.run]
+    if not run.is_required or turn.wish.choice > 0 { continue }
+    match @ask(@granted.with_run(turn.run, turn.wish)) {
+      :granted => {}
+      :impossible => {
+        reason = @explain_refusal(turn.run, turn.wish)
+        fail Impossible.required_run(@weekend.sessions[run.session], run.name, reason)
+      }
+      :gave_up => fail Undecided {}
+    }
+  }
+}
+
+// Gives each run its first choice that fits at its turn. Returns why the earlier ones didn't.
+fn Planner.take_turns(edit self) -> List<List<Refusal>> {
+  var refusals = List.filled(@weekend.runs.size, List<Refusal>())
+  for turn in turns_by_rank(@weekend) {
+    has_earlier_choice = refusals[turn.run].size < turn.wish.choice
+    if has_earlier_choice or @is_in_fit(turn) { continue }
+    refusal: Refusal = match @ask(@granted.with_run(turn.run, turn.wish)) {
       :granted => continue
-      :impossible => @explain_refusal(at, wish)
+      :impossible => @explain_refusal(turn.run, turn.wish)
       :gave_up => :search_gave_up
     }
 
-    if run.is_required {
-      if refusal is :search_gave_up { fail Undecided {} }
-      fail Impossible.required_run(@weekend.sessions[run.session], run.name, refusal)
-    }
-
-    refusals[at] = refusal
+    refusals[turn.run].push(refusal)
   }
 
   refusals
 }
+
+fn Planner.is_in_fit(self, turn: Turn) -> Bool { @fit.drives[turn.run]?.choice == turn.wish.choice }
 
 // Lifts the protected plans, last first, and then the hand-backs, and blames the one whose going
 // lets the run fit. That takes knowing that the run didn't fit just before, which a search that
@@ -195,8 +222,9 @@ fn Planner.share_fresh_tires(edit self) {
     if @granted.plans[plan] is not none { @freshen_plan(plan) }
   }
 
-  for run in runs_by_priority(@weekend) {
-    if @granted.runs[run] is not none { @freshen(:run(run)) }
+  driven = turns_by_rank(@weekend).filter(turn => @is_in_fit(turn))
+  for turn in driven.sorted_by(turn => not @weekend.runs[turn.run].is_required) {
+    @freshen(:run(turn.run))
   }
 }
 

@@ -1,6 +1,8 @@
 import ./drawing { random_request }
-import ./request { Laps, Request }
-import ./samples { first_choices, race_plan, sample_request, session, soft_run, stint }
+import ./request { Fallback, Laps, Rank, Request }
+import ./samples {
+  fallback, falling_back, first_choices, race_plan, sample_request, session, soft_run, stint,
+}
 
 fn outcome_of(entered: Request) -> Outcome { allocate(Weekend.of(entered), 1000) }
 
@@ -14,25 +16,25 @@ test "a practice run is refused if it would break a protected plan, and a shorte
       race_plan("C", [stint("soft", 2)]),
     ],
   )
-  expect outcome_of(entered).refusals == [:would_break_plan("B"), none]
+  expect outcome_of(entered).refusals == [[:would_break_plan("B")], []]
 }
 
 test "the better rank wins, whichever runs first, and the earlier run wins a tie" {
   ranked = sample_request("S1", [session("FP1", [soft_run("a", 2, 15), soft_run("b", 1, 15)])])
-  expect outcome_of(ranked).refusals == [:outranked, none]
+  expect outcome_of(ranked).refusals == [[:outranked], []]
 
   tied = sample_request("S1", [session("FP1", [soft_run("a", 1, 15), soft_run("b", 1, 15)])])
-  expect outcome_of(tied).refusals == [none, :outranked]
+  expect outcome_of(tied).refusals == [[], [:outranked]]
 }
 
 test "a required run beats any rank" {
   runs = [soft_run("a", 1, 15), soft_run("b", 9, 15, required: true)]
-  expect outcome_of(sample_request("S1", [session("FP1", runs)])).refusals == [:outranked, none]
+  expect outcome_of(sample_request("S1", [session("FP1", runs)])).refusals == [[:outranked], []]
 }
 
 test "runs are moved onto one set to make room for a later one" {
   runs = [soft_run("a", 1, 10), soft_run("b", 2, 10), soft_run("c", 3, 20)]
-  expect outcome_of(sample_request("S1 S2", [session("FP1", runs)])).refusals == [none, none, none]
+  expect outcome_of(sample_request("S1 S2", [session("FP1", runs)])).refusals == [[], [], []]
 }
 
 test "a run is dropped if no set could do it, or if its set has to go back first" {
@@ -40,7 +42,7 @@ test "a run is dropped if no set could do it, or if its set has to go back first
     session("FP1", [soft_run("a", 1, 21), soft_run("b", 3, 5)], 1),
     session("FP2", [soft_run("c", 2, 5)]),
   ])
-  expect outcome_of(entered).refusals == [:no_suitable_set, none, :would_break_hand_back]
+  expect outcome_of(entered).refusals == [[:no_suitable_set], [], [:would_break_hand_back]]
 }
 
 test "there's no allocation if something that can't be dropped doesn't fit" {
@@ -58,7 +60,7 @@ test "a search that gives up says so" {
   var runs = [9, 9, 6, 6, 5, 5].map(laps => soft_run("run", 1, Laps(laps)))
   for at in 0..runs.size { runs[at].name = "run {at}" }
   outcome = allocate(Weekend.of(sample_request("S1 S2", [session("FP1", runs)])), 0)
-  expect outcome.refusals.has(:search_gave_up) and not outcome.is_exhaustive
+  expect outcome.refusals.has([:search_gave_up]) and not outcome.is_exhaustive
 
   for edit run in runs { run.required = true }
   entered = sample_request("S1 S2", [session("FP1", runs)])
@@ -74,7 +76,7 @@ fn one_lap_short(required: Bool) -> Request {
 }
 
 fn refusal_of(entered: Request, run: Size, max_dead_ends: Size) -> Refusal? {
-  allocate(Weekend.of(entered), max_dead_ends).refusals[run]
+  allocate(Weekend.of(entered), max_dead_ends).refusals[run].first()
 }
 
 test "a search that gives up on a drop's reason doesn't blame the other runs" {
@@ -124,7 +126,7 @@ test "a protected stint gets fresh tires before any run, but never at the cost o
   expect run_start_wear(outcome_of(sample_request("S1 S2", [session("Q", short)], plans)), 1) == 20
 
   long = [soft_run("a", 2, 15), soft_run("b", 1, 15)]
-  expect outcome_of(sample_request("S1 S2", [session("Q", long)], plans)).refusals == [none, none]
+  expect outcome_of(sample_request("S1 S2", [session("Q", long)], plans)).refusals == [[], []]
 }
 
 test "a plan that isn't protected steers the hand-back, but gives way to a run" {
@@ -167,4 +169,69 @@ fn one_back_each_session(session_count: Size) -> Request {
 test "many separate hand-backs don't use up the search" {
   expect allocate(Weekend.of(one_back_each_session(13)), 100_000).is_exhaustive
   expect allocate(Weekend.of(one_back_each_session(14)), 100_000) fails Impossible.hand_backs
+}
+
+// Returns the outcome of a weekend that has one session, and no hand-backs or plans.
+fn practice(sets: Str, take runs: List<request.Run>) -> Outcome {
+  outcome_of(sample_request(sets, [session("FP1", runs)]))
+}
+
+fn on_set(set: Size, choice: Size = 0) -> allocation.Drive? { allocation.Drive { choice, set } }
+
+test "a run gets the first of its choices that spares the protected plan" {
+  fallbacks = [fallback("hard", 12), fallback("soft", 5), fallback("soft", 2)]
+  outcome = outcome_of(
+    sample_request(
+      "S1 H1",
+      [session("FP1", [falling_back(soft_run("A", 1, 12), fallbacks)])],
+      [race_plan("main", [stint("soft", 15), stint("hard", 30)])],
+    )
+  )
+  expect outcome.allocation.assignment.drives == [on_set(0, choice: 2)]
+  expect outcome.refusals == [[:would_break_plan("main"), :would_break_plan("main")]]
+}
+
+fn a_falls_back_beside_b(rank: Rank?) -> Outcome {
+  b = request.Run { name: "B", rank: 2, compound: "hard", laps: 30 }
+  practice("H1", [falling_back(soft_run("A", 1, 5), [fallback("hard", 30, rank)]), b])
+}
+
+test "a fallback takes its turn at its own rank, and the earlier run wins a tie" {
+  won = a_falls_back_beside_b(each(none, some(2)))
+  expect won.allocation.assignment.drives == [on_set(0, choice: 1), none]
+  expect won.refusals == [[:no_suitable_set], [:outranked]]
+
+  lost = a_falls_back_beside_b(3)
+  expect lost.allocation.assignment.drives == [none, on_set(0)]
+  expect lost.refusals == [[:no_suitable_set, :outranked], []]
+}
+
+test "a grant isn't withdrawn to make room for a lower rank" {
+  a = falling_back(soft_run("A", 1, 15), [fallback("hard", 15)])
+  outcome = practice("S1 H1", [a, soft_run("B", 2, 15)])
+  expect outcome.allocation.assignment.drives == [on_set(0), none]
+  expect outcome.refusals == [[], [:outranked]]
+}
+
+fn start_wears_with_fallback_of(rank: Rank) -> List<Percent> {
+  b = falling_back(soft_run("b", 1, 21), [fallback("soft", 5, rank)])
+  outcome = practice("S1 S2", [soft_run("a", 9, 5), b, soft_run("c", 3, 5)])
+  List.filled_by(3, run => run_start_wear(outcome, run))
+}
+
+test "fresh tires go by the rank of the choice that a run got" {
+  expect start_wears_with_fallback_of(2) == [0, 0, 20]
+  expect start_wears_with_fallback_of(4) == [0, 20, 0]
+}
+
+test "the next choice gets its turn after the search gives up on one" {
+  var entered = one_lap_short(false)
+  entered.race_plans.clear()
+  entered.sets.push(request.TireSet { name: "H1", compound: "hard" })
+  entered.sessions[0].runs[5].fallbacks = [fallback("hard", 6)]
+  expect outcome_of(entered).refusals[5] == []
+
+  outcome = allocate(Weekend.of(entered), 0)
+  expect outcome.refusals[5] == [:search_gave_up] and not outcome.is_exhaustive
+  expect outcome.allocation.assignment.drives[5] == on_set(2, choice: 1)
 }

@@ -47,7 +47,8 @@ fn section(title: Str, take header: Row, take rows: List<Row>) -> Text {
 fn set_rows(set: SetHistory, plans: [RacePlan]) -> List<Row> {
   var events = List<Row>()
   for outing in set.outings {
-    events.push([outing.session, outing.run] + change(set, outing.start, outing.end))
+    what = if outing.choice == 0 { outing.run } else { "{outing.run} (fallback {outing.choice})" }
+    events.push([outing.session, what] + change(set, outing.start, outing.end))
   }
 
   for plan in plans {

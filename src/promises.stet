@@ -93,7 +93,7 @@ spec fn after_outings(history: SetHistory, count: Int) -> Condition {
   if history.outings.get(count) is some(next) { next.start } else { history.end }
 }
 
-// Each outing is a run that was entered, on a set that suits it.
+// Each outing is the choice that it says, of a run that was entered, on a set that suits it.
 pub spec fn outings_are_as_asked(entered: Request, shown: Report) -> Bool {
   every set in shown.sets {
     every outing in set.outings { was_asked_for(entered, set, outing) }
@@ -103,7 +103,9 @@ pub spec fn outings_are_as_asked(entered: Request, shown: Report) -> Bool {
 spec fn was_asked_for(entered: Request, set: SetHistory, outing: report.Outing) -> Bool {
   any session in entered.sessions {
     session.name == outing.session and any run in session.runs {
-      run.name == outing.run and suits(set, outing.start, outing.end, run.ask(entered.compounds))
+      run.name == outing.run
+        and outing.choice <= run.fallbacks.size
+        and suits(set, outing.start, outing.end, run.ask_of(entered.compounds, outing.choice))
     }
   }
 }

@@ -22,12 +22,15 @@ pub data SetHistory {
   end: Condition,            // As it's handed back, or as the race starts.
 }
 
-pub data Outing { session: Text, run: Text, start: Condition, end: Condition }
+// `choice` is 0 for the run as it was entered, 1 for its first fallback, and so on.
+pub data Outing { session: Text, run: Text, choice: Size = 0, start: Condition, end: Condition }
 pub data HandBack { after_session: Text, sets: List<Text> }
 
 // `stints` is none if the plan has no tires, which only happens to one that isn't protected.
 pub data RacePlan { name: Text, is_protected: Bool, stints: List<Stint>? }
 pub data Stint { set: Text, start: Condition, end: Condition }
+
+// A run whose every choice was refused, with the rank and the reason of its first.
 pub data DroppedRun { session: Text, run: Text, rank: Int, reason: Refusal }
 
 pub fn of(outcome: Outcome) -> Report {
@@ -54,10 +57,12 @@ fn history(made: Allocation, set: Size) -> SetHistory {
     invariant outings.size == done.size
     invariant every each, outing in outings { outing.shows(made, set, done[each]) }
 
-    if made.assignment.drives[at]?.set != set { continue }
+    drive = made.assignment.drives[at] else continue
+    if drive.set != set { continue }
     outings.push(Outing {
       session: whole.sessions[run.session],
       run: run.name,
+      choice: drive.choice,
       start: made.condition_before(set, at),
       end: made.condition_before(set, at + 1),
     })
@@ -122,15 +127,14 @@ fn dropped_runs(outcome: Outcome) -> List<DroppedRun> {
 
     invariant dropped.size == done.size
 
-    // The runs with a refusal are the ones without a set, by the claim on Outcome.
     invariant every each, shown in dropped { shown.shows(outcome, done[each]) }
 
-    reason = outcome.refusals[at] else continue
+    if outcome.allocation.assignment.drives[at] is not none { continue }
     dropped.push(DroppedRun {
       session: whole.sessions[run.session],
       run: run.name,
       rank: run.choices[0].rank,
-      reason,
+      reason: outcome.refusals[at][0],
     })
   }
 
@@ -172,6 +176,7 @@ internal spec fn Outing.shows(self, made: Allocation, set: Int, at: Int) -> Bool
   run = made.weekend.runs.get(at) else return false
   made.weekend.sessions.get(run.session) == @session
     and @run == run.name
+    and made.assignment.drives[at]?.choice == @choice
     and is_condition(@start, made, set, at)
     and is_condition(@end, made, set, at + 1)
 }
@@ -211,7 +216,7 @@ internal spec fn DroppedRun.shows(self, outcome: Outcome, at: Int) -> Bool {
   outcome.allocation.weekend.sessions.get(run.session) == @session
     and @run == run.name
     and @rank == run.choices[0].rank
-    and outcome.refusals[at] == @reason
+    and outcome.refusals[at].first() == @reason
 }
 
 pub spec fn is_condition(shown: Condition, made: Allocation, set: Int, run_count: Int) -> Bool {

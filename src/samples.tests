@@ -1,7 +1,8 @@
 // Short ways to write requests in tests.
 import ./allocation { Drive }
 import ./request {
-  Compound, HandBack, Laps, RacePlan, Rank, Request, Run, Session, SetCount, Stint, TireSet,
+  Compound, Fallback, HandBack, Laps, RacePlan, Rank, Request, Run, Session, SetCount, Stint,
+  TireSet,
 }
 
 // Each set's name starts with S for soft or H for hard.
@@ -38,6 +39,14 @@ pub fn soft_run(
   required: Bool = false,
 ) -> Run {
   Run { name, rank, required, compound: "soft", laps, new }
+}
+
+pub fn fallback(compound: Str, laps: Laps, rank: Rank? = none) -> Fallback {
+  Fallback { compound, laps, rank }
+}
+
+pub fn falling_back(take run: Run, take fallbacks: List<Fallback>) -> Run {
+  Run { ..run, fallbacks }
 }
 
 pub fn stint(compound: Str, laps: Laps, new: Bool = false) -> Stint {
