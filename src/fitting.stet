@@ -3,6 +3,8 @@
 // Compounds affect each other only through the hand-backs. So this shares those out among the
 // compounds by a matching, and packs each compound on its own. If one can't spare its share, it
 // offers less to the next matching.
+part mixing
+
 import ./allocation { Drive }
 import ./hand_backs { Spare }
 import ./packing { Budget, GaveUp, Job, Load }
@@ -12,19 +14,17 @@ import ./weekend { Need, TireSet, Weekend }
 // has been given one.
 pub data Wish { choice: Size, need: Need }
 
-// What has to fit. A run or a plan that's none is left out.
-pub data Demands { runs: List<Wish?>, plans: List<List<Need>?>, has_hand_backs: Bool = true }
+// What has to fit. Any one of a run's wishes will do. A run without any is left out, and so is a
+// plan that's none.
+pub data Demands { runs: List<List<Wish>>, plans: List<List<Need>?>, has_hand_backs: Bool = true }
 
 pub fn Demands.nothing(weekend: Weekend) -> Demands {
-  Demands {
-    runs: List.filled(weekend.runs.size, none),
-    plans: List.filled(weekend.plans.size, none),
-  }
+  Demands { runs: List.filled(weekend.runs.size, []), plans: List.filled(weekend.plans.size, none) }
 }
 
 pub fn Demands.with_run(self, run: Size, wish: Wish) -> Demands {
   var more = self
-  more.runs[run] = wish
+  more.runs[run] = [wish]
   more
 }
 
@@ -75,32 +75,33 @@ pub fn Fitter.new(take weekend: Weekend, max_dead_ends: Size) -> Fitter {
   Fitter { weekend, max_dead_ends, stocks, end_times }
 }
 
-// The state of the search for one answer. There's a list of jobs for each compound.
-type Question { jobs: List<List<Job>>, budget: Budget }
+// The state of the search for one answer. The jobs, by compound, are those of the mix that's being
+// tried.
+type Question { jobs: List<List<Job>> = [], budget: Budget }
 
-pub fn Fitter.fit(edit self, demands: Demands) -> Answer {
-  @search(demands) catch GaveUp(_) {
+// `earlier` has the choices of a fit for similar demands, which are tried first.
+pub fn Fitter.fit(edit self, demands: Demands, earlier: [Drive?] = []) -> Answer {
+  found = @search(demands, earlier) catch GaveUp(_) {
     @has_given_up = true
-    :gave_up
+    return :gave_up
   }
+
+  if found is some(fit) { :fits(fit) } else { :impossible }
 }
 
-fn Fitter.search(edit self, demands: Demands) -> Answer {
-  var question = Question {
-    jobs: jobs_by_compound(demands, @stocks.size),
-    budget: Budget { dead_ends: @max_dead_ends },
-  }
+fn Fitter.fit_mix(edit self, edit question: Question, demands: Demands, mix: Mix) -> Fit? {
+  question.jobs = jobs_by_compound(demands, mix, @stocks.size)
 
   // A compound that fails with nothing to hand back would fail under every sharing.
   var shares = List.filled(@stocks.size, Share())
-  if @first_overdrawn(edit question, shares) is not none { return :impossible }
-  if demands.has_hand_backs { shares = @share_out(edit question) else return :impossible }
-  :fits(@fit_found(edit question, demands, shares))
+  if @first_overdrawn(edit question, shares) is not none { return none }
+  if demands.has_hand_backs { shares = try @share_out(edit question) }
+  @fit_found(edit question, demands, mix, shares)
 }
 
-fn jobs_by_compound(demands: Demands, compound_count: Size) -> List<List<Job>> {
+fn jobs_by_compound(demands: Demands, mix: Mix, compound_count: Size) -> List<List<Job>> {
   var jobs = List.filled(compound_count, List<Job>())
-  for time, run in demands.runs {
+  for time, run in mix {
     if run is some(wish) { jobs[wish.need.compound].push(:run(time, wish.need)) }
   }
 
@@ -199,7 +200,13 @@ fn Fitter.pack(edit self, edit question: Question, compound: Size, share: Share)
   loads
 }
 
-fn Fitter.fit_found(edit self, edit question: Question, demands: Demands, shares: [Share]) -> Fit {
+fn Fitter.fit_found(
+  edit self,
+  edit question: Question,
+  demands: Demands,
+  mix: Mix,
+  shares: [Share],
+) -> Fit {
   var fit = Fit {
     drives: List.filled(demands.runs.size, none),
     stint_sets: demands.plans.map(plan => plan.map(stints => List.filled(stints.size, Size(0)))),
@@ -212,7 +219,7 @@ fn Fitter.fit_found(edit self, edit question: Question, demands: Demands, shares
       for job in load {
         match job {
           :run(time, _) =>
-            fit.drives[time] = demands.runs[time].map(wish => Drive { choice: wish.choice, set })
+            fit.drives[time] = mix[time].map(wish => Drive { choice: wish.choice, set })
           :stint(plan, stint, _) => {
             edit sets = fit.stint_sets[plan] else panic("a stint comes from a demanded plan")
             sets[stint] = set

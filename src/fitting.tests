@@ -1,11 +1,16 @@
 import ./request { HandBack, Request, Session }
-import ./samples { first_choices, race_plan, sample_request, session, soft_run, stint }
+import ./samples {
+  fallback, falling_back, first_choices, race_plan, sample_request, session, soft_run, stint,
+}
 
 fn fit_everything(entered: Request, max_dead_ends: Size = 1000) -> Answer {
   whole = Weekend.of(entered)
   var fitter = Fitter.new(whole, max_dead_ends)
   answer = fitter.fit(Demands {
-    runs: whole.runs.map(run => some(Wish { choice: 0, need: run.choices[0].need })),
+    runs: whole.runs.map(run => List.filled_by(run.choices.size, choice => Wish {
+      choice,
+      need: run.choices[choice].need,
+    })),
     plans: whole.plans.map(plan => some(plan.stints)),
   })
 
@@ -47,4 +52,41 @@ test "running out of budget is reported as giving up" {
   entered = sample_request("S1 H1", [practice], [race_plan("A", [stint("hard", 5)])])
   expect fit_everything(entered) is :fits(_)
   expect fit_everything(entered, max_dead_ends: 0) == :gave_up
+}
+
+test "a run leaves its first choice to another that has no other way" {
+  a = falling_back(soft_run("a", 1, 15), [fallback("hard", 15)])
+  b = falling_back(soft_run("b", 1, 16), [fallback("soft", 15), fallback("hard", 41)])
+  drives: List<Drive?> = [Drive { choice: 1, set: 1 }, Drive { choice: 1, set: 0 }]
+  expect fit_everything(sample_request("S1 H1", [session("FP1", [a, b])]))
+    == :fits(Fit { drives, stint_sets: [] })
+  expect fit_everything(sample_request("S1", [session("FP1", [a, b])])) == :impossible
+}
+
+test "runs that can't all fit are found out without trying every mix of the others" {
+  easy = List.filled_by(12, at => falling_back(soft_run("easy {at}", 1, 1), [fallback("hard", 1)]))
+  long = List.filled_by(5, at => falling_back(soft_run("long {at}", 1, 11), [fallback("hard", 21)]))
+  entered = sample_request("S1 S2 H1 H2", [session("FP1", long[..2] + easy + long[2..])])
+  expect fit_everything(entered) == :impossible
+}
+
+test "a choice is only passed over for one that's no harder in any way" {
+  need = Need { compound: 0, max_start_wear: 20, laps: 5, wear: 20 }
+  first = Wish { choice: 0, need }
+  expect least_demanding([first, Wish { choice: 1, need }]) == [first]
+
+  easier = Wish { choice: 1, need: Need { ..need, max_start_wear: 30, laps: 4, wear: 16 } }
+  expect least_demanding([first, easier]) == [easier]
+
+  mixed = Wish {
+    choice: 1,
+    need: each(
+      Need { ..easier.need, compound: 1 },
+      Need { ..easier.need, max_start_wear: 19 },
+      Need { ..easier.need, laps: 6 },
+      Need { ..easier.need, wear: 21 },
+    ),
+  }
+
+  expect least_demanding([first, mixed]) == [first, mixed]
 }

@@ -4,7 +4,7 @@ import ./allocation { Allocation, Assignment, Condition, can_do, condition_after
 import ./fitting { Demands, Fit, Fitter, Wish }
 import ./hand_backs
 import ./request { Percent, Wear }
-import ./weekend { Run, Weekend }
+import ./weekend { Need, Run, Weekend }
 
 // Why one of a run's choices got no tires.
 pub type Refusal =
@@ -110,7 +110,7 @@ type Verdict = granted | impossible | gave_up
 
 // Makes these the granted demands, if they fit.
 fn Planner.ask(edit self, demands: Demands) -> Verdict {
-  match @fitter.fit(demands) {
+  match @fitter.fit(demands, @fit.drives) {
     :fits(fit) => {
       @granted = demands
       @fit = fit
@@ -152,17 +152,30 @@ fn wishes_of(run: Run) -> List<Wish> {
 
 fn Planner.admit_required_runs(edit self) {
   for turn in turns_by_rank(@weekend) {
-    run = @weekend.runs[turn.run]
-    if not run.is_required or turn.wish.choice > 0 { continue }
-    match @ask(@granted.with_run(turn.run, turn.wish)) {
-      :granted => {}
-      :impossible => {
-        reason = @explain_refusal(turn.run, turn.wish)
-        fail Impossible.required_run(@weekend.sessions[run.session], run.name, reason)
+    if turn.wish.choice == 0 and @weekend.runs[turn.run].is_required { @admit_required(turn.run) }
+  }
+}
+
+// Makes sure of some choice for the run, and leaves it to the turns to say which. Each choice is a
+// question of its own, so that giving up on one doesn't lose the others.
+fn Planner.admit_required(edit self, at: Size) {
+  run = @weekend.runs[at]
+  wishes = wishes_of(run)
+  var is_ruled_out = true
+  for wish in wishes {
+    match @ask(@granted.with_run(at, wish)) {
+      :granted => {
+        @granted.runs[at] = wishes
+        return
       }
-      :gave_up => fail Undecided {}
+      :impossible => {}
+      :gave_up => is_ruled_out = false
     }
   }
+
+  if not is_ruled_out { fail Undecided {} }
+  reason = @explain_refusal(at, wishes[0])
+  fail Impossible.required_run(@weekend.sessions[run.session], run.name, reason)
 }
 
 // Gives each run its first choice that fits at its turn. Returns why the earlier ones didn't.
@@ -170,17 +183,32 @@ fn Planner.take_turns(edit self) -> List<List<Refusal>> {
   var refusals = List.filled(@weekend.runs.size, List<Refusal>())
   for turn in turns_by_rank(@weekend) {
     has_earlier_choice = refusals[turn.run].size < turn.wish.choice
-    if has_earlier_choice or @is_in_fit(turn) { continue }
-    refusal: Refusal = match @ask(@granted.with_run(turn.run, turn.wish)) {
-      :granted => continue
-      :impossible => @explain_refusal(turn.run, turn.wish)
-      :gave_up => :search_gave_up
-    }
-
-    refusals[turn.run].push(refusal)
+    if has_earlier_choice { continue }
+    if @take_turn(turn) is some(refusal) { refusals[turn.run].push(refusal) }
   }
 
   refusals
+}
+
+// Grants the choice, or else refuses it for good and says why.
+fn Planner.take_turn(edit self, turn: Turn) -> Refusal? {
+  demands = @granted.with_run(turn.run, turn.wish)
+
+  // The fit always has a choice for each required run. That one takes no search, so no search that
+  // gives up can leave such a run with nothing.
+  if @is_in_fit(turn) {
+    @granted = demands
+    return none
+  }
+
+  refusal: Refusal = match @ask(demands) {
+    :granted => return none
+    :impossible => @explain_refusal(turn.run, turn.wish)
+    :gave_up => :search_gave_up
+  }
+
+  @granted.runs[turn.run].retain(wish => wish != turn.wish)
+  refusal
 }
 
 fn Planner.is_in_fit(self, turn: Turn) -> Bool { @fit.drives[turn.run]?.choice == turn.wish.choice }
@@ -197,7 +225,7 @@ fn Planner.explain_refusal(edit self, run: Size, wish: Wish) -> Refusal {
   for at, plan in reverse @weekend.plans {
     if not plan.is_protected { continue }
     demands.plans[at] = none
-    answer = @fitter.fit(demands)
+    answer = @fitter.fit(demands, @fit.drives)
     if answer is :fits(_) {
       return if is_ruled_out { :would_break_plan(plan.name) } else { :unexplained }
     }
@@ -206,7 +234,7 @@ fn Planner.explain_refusal(edit self, run: Size, wish: Wish) -> Refusal {
   }
 
   demands.has_hand_backs = false
-  match @fitter.fit(demands) {
+  match @fitter.fit(demands, @fit.drives) {
     :fits(_) => if is_ruled_out { :would_break_hand_back } else { :unexplained }
     :impossible => :outranked
     :gave_up => :unexplained
@@ -247,9 +275,8 @@ fn Planner.freshen(edit self, claimant: Claimant) {
 fn Planner.granted_with_limit(self, claimant: Claimant, max_start_wear: Wear) -> Demands {
   match claimant {
     :run(run) => {
-      var wish = @granted.runs[run] else panic("only a granted run is freshened")
-      wish.need.max_start_wear = max_start_wear
-      @granted.with_run(run, wish)
+      [wish] = @granted.runs[run] else panic("only a run that has its choice is freshened")
+      @granted.with_run(run, Wish { ..wish, need: Need { ..wish.need, max_start_wear } })
     }
     :stint(plan, stint) => {
       var stints = @granted.plans[plan] else panic("only a granted plan is freshened")

@@ -225,7 +225,7 @@ test "fresh tires go by the rank of the choice that a run got" {
 }
 
 test "the next choice gets its turn after the search gives up on one" {
-  var entered = one_lap_short(false)
+  var entered = one_lap_short(required: each(false, true))
   entered.race_plans.clear()
   entered.sets.push(request.TireSet { name: "H1", compound: "hard" })
   entered.sessions[0].runs[5].fallbacks = [fallback("hard", 6)]
@@ -234,4 +234,39 @@ test "the next choice gets its turn after the search gives up on one" {
   outcome = allocate(Weekend.of(entered), 0)
   expect outcome.refusals[5] == [:search_gave_up] and not outcome.is_exhaustive
   expect outcome.allocation.assignment.drives[5] == on_set(2, choice: 1)
+}
+
+fn soft_or_hard(rank: Rank) -> request.Run {
+  falling_back(soft_run("A", rank, 15, required: true), [fallback("hard", 15)])
+}
+
+test "a required run falls back if another can't do without its first choice" {
+  runs = [soft_or_hard(1), soft_run("B", 2, 15, required: true)]
+  outcome = practice("S1 H1", runs)
+  expect outcome.allocation.assignment.drives == [on_set(1, choice: 1), on_set(0)]
+  expect outcome.refusals == [[:outranked], []]
+  expect practice("S1", runs) fails Impossible.required_run("FP1", "B", :outranked)
+}
+
+test "a required run gives way to a better rank, as long as it has some choice left" {
+  runs = [soft_or_hard(3), soft_run("B", 2, 15)]
+  expect practice("S1 H1", runs).allocation.assignment.drives == [on_set(1, choice: 1), on_set(0)]
+
+  outcome = practice("S1", runs)
+  expect outcome.allocation.assignment.drives == [on_set(0), none]
+  expect outcome.refusals == [[], [:outranked]]
+}
+
+test "a required run that has no choice is refused with its first one's reason" {
+  a = falling_back(soft_run("A", 1, 21, required: true), [fallback("hard", 21)])
+  entered = sample_request("S1 H1", [session("FP1", [a])], [race_plan("P", [stint("hard", 30)])])
+  expect outcome_of(entered) fails Impossible.required_run("FP1", "A", :no_suitable_set)
+}
+
+test "a choice that a required run was refused stays refused while we look for a reason" {
+  a = falling_back(soft_run("A", 1, 15, required: true), [fallback("hard", 30, 3)])
+  b = request.Run { name: "B", rank: 2, compound: "hard", laps: 30 }
+  plans = [race_plan("P", [stint("soft", 15)])]
+  expect outcome_of(sample_request("S1 H1", [session("FP1", [a, b])], plans)).refusals
+    == [[:would_break_plan("P")], [:outranked]]
 }
