@@ -36,6 +36,9 @@ pub type Condition = allocation.Condition
 pub type HandedBack = report.HandBack
 pub type PlanTires = report.RacePlan
 pub type StintTires = report.Stint
+pub type FallbackRun = report.FallbackRun
+pub type TriedChoice = report.TriedChoice
+pub type ChoiceResult = report.ChoiceResult
 pub type DroppedRun = report.DroppedRun
 pub type Refusal = planner.Refusal
 

@@ -136,6 +136,11 @@ test "a run that falls back is shown with its fallback's laps and wear" with sce
 
     Race plans: none
 
+    Fallbacks
+    Session  Run  Choice      Rank  Result
+    Quali    Q3   first       2     the sets that could do it go to runs that outrank it
+    Quali    Q3   fallback 1  2     driven on S1
+
     Dropped runs: none
 
     """
@@ -152,6 +157,11 @@ test "a run whose every choice is refused is dropped once" with scenarios {
     Hand-backs: none
 
     Race plans: none
+
+    Fallbacks
+    Session  Run  Choice      Rank  Result
+    Quali    Q3   first       2     the sets that could do it go to runs that outrank it
+    Quali    Q3   fallback 1  2     the sets that could do it go to runs that outrank it
 
     Dropped runs
     Session  Run  Rank  Why

@@ -1,7 +1,7 @@
 // Lays a report out as plain text.
 import unicode
 import ./allocation { Condition }
-import ./report { RacePlan, Report, SetHistory }
+import ./report { FallbackRun, RacePlan, Report, SetHistory }
 import ./request { Percent }
 
 type Row = List<Text>
@@ -22,13 +22,15 @@ pub fn format(shown: Report) -> Text {
       ["Plan", "Status", "Stints"],
       shown.race_plans.map(plan => plan_row(plan)),
     ),
-    section("Dropped runs", ["Session", "Run", "Rank", "Why"], shown.dropped.map(run => [
-      run.session,
-      run.run,
-      "{run.rank}",
-      "{run.reason}",
-    ])),
   ]
+  if not shown.fallbacks.is_empty() {
+    rows = shown.fallbacks.flat_map(run => fallback_rows(run))
+    parts.push(section("Fallbacks", ["Session", "Run", "Choice", "Rank", "Result"], rows))
+  }
+
+  dropped: List<Row> =
+    shown.dropped.map(run => [run.session, run.run, "{run.rank}", "{run.reason}"])
+  parts.push(section("Dropped runs", ["Session", "Run", "Rank", "Why"], dropped))
   if not shown.is_exhaustive {
     parts.push(
       "The search gave up on some questions. This obeys every rule, but may not be the best.\n"
@@ -83,6 +85,21 @@ fn plan_row(plan: RacePlan) -> Row {
   stints = plan.stints else return [plan.name, "no tires"]
   sets = stints.map(stint => "{stint.set} ({freshness(stint.start)})")
   [plan.name, if plan.is_protected { "protected" } else { "possible" }, sets.join(", ")]
+}
+
+fn fallback_rows(run: FallbackRun) -> List<Row> {
+  var rows = List<Row>()
+  for at, tried in run.tried {
+    choice: Text = if at == 0 { "first" } else { "fallback {at}" }
+    outcome = match tried.result {
+      :driven(set) => "driven on {set}"
+      :refused(reason) => "{reason}"
+    }
+
+    rows.push([run.session, run.run, choice, "{tried.rank}", outcome])
+  }
+
+  rows
 }
 
 fn freshness(condition: Condition) -> Text {

@@ -7,7 +7,8 @@ pub data Report {
   sets: List<SetHistory>,
   hand_backs: List<HandBack>,
   race_plans: List<RacePlan>,
-  dropped: List<DroppedRun>,  // In the order that they'd have been driven.
+  fallbacks: List<FallbackRun> = [],  // In driving order.
+  dropped: List<DroppedRun>,          // In the order that they'd have been driven.
   // False if the search gave up on any question. The rules still hold, but a better allocation may
   // exist.
   is_exhaustive: Bool,
@@ -30,6 +31,12 @@ pub data HandBack { after_session: Text, sets: List<Text> }
 pub data RacePlan { name: Text, is_protected: Bool, stints: List<Stint>? }
 pub data Stint { set: Text, start: Condition, end: Condition }
 
+// A run that has fallbacks and missed its first choice. `tried` starts with that choice, and goes
+// on to the one that was driven, or to the last.
+pub data FallbackRun { session: Text, run: Text, tried: List<TriedChoice> }
+pub data TriedChoice { rank: Int, result: ChoiceResult }
+pub type ChoiceResult = driven(set: Text) | refused(reason: Refusal)
+
 // A run whose every choice was refused, with the rank and the reason of its first.
 pub data DroppedRun { session: Text, run: Text, rank: Int, reason: Refusal }
 
@@ -41,6 +48,7 @@ pub fn of(outcome: Outcome) -> Report {
     sets: List.filled_by(made.weekend.sets.size, set => history(made, set)),
     hand_backs: List.filled_by(made.weekend.hand_backs.size, at => hand_back(made, at)),
     race_plans: List.filled_by(made.weekend.plans.size, plan => race_plan(made, plan)),
+    fallbacks: fallback_runs(outcome),
     dropped: dropped_runs(outcome),
     is_exhaustive: outcome.is_exhaustive,
   }
@@ -115,6 +123,39 @@ fn stint(made: Allocation, set: Size, need: Need) -> Stint {
 
   start = made.condition_before(set, made.weekend.runs.size)
   Stint { set: made.weekend.sets[set].name, start, end: start.after(need) }
+}
+
+fn fallback_runs(outcome: Outcome) -> List<FallbackRun> {
+  whole = outcome.allocation.weekend
+  var missed = List<FallbackRun>()
+  for at, run in whole.runs {
+    if run.choices.size == 1 or outcome.refusals[at].is_empty() { continue }
+    missed.push(FallbackRun {
+      session: whole.sessions[run.session],
+      run: run.name,
+      tried: tried_choices(outcome, at),
+    })
+  }
+
+  missed
+}
+
+fn tried_choices(outcome: Outcome, at: Size) -> List<TriedChoice> {
+  whole = outcome.allocation.weekend
+  choices = whole.runs[at].choices
+  var tried = List.filled_by(outcome.refusals[at].size, choice => TriedChoice {
+    rank: choices[choice].rank,
+    result: :refused(outcome.refusals[at][choice]),
+  })
+
+  if outcome.allocation.assignment.drives[at] is some(drive) {
+    tried.push(TriedChoice {
+      rank: choices[drive.choice].rank,
+      result: :driven(whole.sets[drive.set].name),
+    })
+  }
+
+  tried
 }
 
 fn dropped_runs(outcome: Outcome) -> List<DroppedRun> {
