@@ -83,19 +83,44 @@ def sets_of_runs(set_rows):
     return found
 
 
+def drive_run(when, run, sets, set_of):
+    """Returns the start of a Fallbacks row for each choice that was tried, and the run's set."""
+    tried = []
+    rank = run["rank"]
+    for at, choice in enumerate([run] + run.get("fallbacks", [])):
+        rank = choice.get("rank", rank)
+        tried.append([when, run["name"], f"fallback {at}" if at else "first", str(rank)])
+        what = f"{run['name']} (fallback {at})" if at else run["name"]
+        if (when, what) in set_of:
+            used = sets[set_of[when, what]]
+            used.laps, used.wear = used.drive(when, what, choice)
+            return tried, used
+    check(not run.get("required"), f"{run['name']} is required, and has no set")
+    return tried, None
+
+
+def check_fallbacks(report, expected):
+    """A refused choice's row is checked without its reason."""
+    check(("\nFallbacks" in report) == bool(expected), "Fallbacks is missing, or has no rows")
+    rows = read_table(report, "Fallbacks") if expected else []
+    printed = [row if row[4].startswith("driven on ") else row[:4] for row in rows]
+    check_rows("Fallbacks", printed, expected)
+
+
 def drive_sessions(sessions, sets, report):
     set_of = sets_of_runs(read_table(report, "Sets"))
     hand_backs = read_table(report, "Hand-backs")
-    dropped = []
+    fallbacks, dropped = [], []
     for session in sessions:
         when = session["name"]
         for run in session.get("runs", []):
-            if (when, run["name"]) in set_of:
-                used = sets[set_of[when, run["name"]]]
-                used.laps, used.wear = used.drive(when, run["name"], run)
+            tried, used = drive_run(when, run, sets, set_of)
+            if used:
+                tried[-1].append(f"driven on {used.name}")
             else:
-                check(not run.get("required"), f"{run['name']} is required, and has no set")
                 dropped.append([when, run["name"], str(run["rank"])])
+            if len(tried) > 1:
+                fallbacks += tried
 
         for due in session.get("hand_backs", []):
             after, *listed = hand_backs.pop(0)
@@ -105,6 +130,7 @@ def drive_sessions(sessions, sets, report):
                 sets[name].hand_back(when, due)
 
     check(not hand_backs, "a hand-back wasn't asked for")
+    check_fallbacks(report, fallbacks)
     check_rows("Dropped runs", [row[:3] for row in read_table(report, "Dropped runs")], dropped)
 
 

@@ -33,3 +33,23 @@ test "$(grep -c ' run-[0-9]' out)" = 300
 test "$(grep -c 'handed back' out)" = 6
 grep -q '^A  *protected' out
 if grep 'gave up' out; then exit 1; fi
+
+# The same weekend, where each run would settle for half the laps, and then for another compound.
+python3 - > fallbacks.json <<'PYTHON'
+import json
+weekend = json.load(open("weekend.json"))
+other = {"soft": "medium", "medium": "hard", "hard": "soft"}
+for session in weekend["sessions"]:
+    for run in session["runs"]:
+        run["required"] = session["name"] == "P4" and run["rank"] <= 8
+        run["fallbacks"] = [
+            {"compound": run["compound"], "laps": run["laps"] // 2 + 1, "rank": run["rank"] + 5},
+            {"compound": other[run["compound"]], "laps": run["laps"]},
+        ]
+print(json.dumps(weekend))
+PYTHON
+
+"$PROGRAM" fallbacks.json > out
+python3 "$(dirname "$0")/act_out.py" fallbacks.json out
+grep -q '(fallback 1)' out
+if grep 'gave up' out; then exit 1; fi

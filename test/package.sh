@@ -14,8 +14,9 @@ echo 'FP1 long run: it would leave race plan "two-stop" without suitable tires' 
 # A caller can name all that goes in or comes out, and tell each failure from the others.
 cat > src/main.stet <<'STET'
 import team/tires {
-  Compound, Condition, DroppedRun, HandBack, HandedBack, Outing, PlanTires, RacePlan, Refusal,
-  Report, Request, Run, Session, SetHistory, Stint, StintTires, TireSet,
+  ChoiceResult, Compound, Condition, DroppedRun, Fallback, FallbackRun, HandBack, HandedBack, Outing,
+  PlanTires, RacePlan, Refusal, Report, Request, Run, Session, SetHistory, Stint, StintTires,
+  TireSet, TriedChoice,
 }
 
 fn weekend(second_set: tires.Name, owed: tires.SetCount, laps: tires.Laps) -> Request {
@@ -67,6 +68,18 @@ test "a request that's built in code gets its report" {
   expect report.race_plans == [PlanTires { name: "A", is_protected: true, stints: [stint] }]
   expect tires.allocate(weekend("S2", 1, 21)).dropped
     == [DroppedRun { session: "FP1", run: "long", rank: 1, reason: Refusal.no_suitable_set }]
+}
+
+test "a fallback that's built in code is reported as data" {
+  var entered = weekend("S2", 1, 21)
+  entered.sessions[0].runs[0].fallbacks = [Fallback { compound: "soft", laps: 5, rank: 2 }]
+  report = tires.allocate(entered)
+  tried: List<TriedChoice> = [
+    TriedChoice { rank: 1, result: ChoiceResult.refused(:no_suitable_set) },
+    TriedChoice { rank: 2, result: ChoiceResult.driven("S1") },
+  ]
+  expect report.fallbacks == [FallbackRun { session: "FP1", run: "long", tried }]
+  expect report.sets[0].outings[0].choice == 1 and report.dropped == []
 }
 
 test "each failure can be caught by its type" {
