@@ -1,6 +1,7 @@
 // Drives a report's weekend from the request as it was entered, with none of the library's code.
 import ./allocation { Condition }
-import ./report { DroppedRun, Outing, Report, SetHistory }
+import ./planner { Refusal }
+import ./report { DroppedRun, FallbackRun, Outing, Report, SetHistory, TriedChoice }
 import ./request { Compound, HandBack, Percent, RacePlan, Request, Run, Session, Stint }
 
 // A set at some point of the weekend.
@@ -8,8 +9,12 @@ pub data Tire { name: Text, compound: Text, lap_limit: Int, laps: Int, wear: Per
 
 fn Tire.condition(self) -> Condition { Condition { laps: @laps, wear: @wear } }
 
-// The wear that each run and each plan's stints begin with, or none for those that have no tires.
-pub data Ending { run_wear: List<Percent?>, plan_wear: List<List<Percent>?> }
+// The choice that a run got, and the wear that it began with.
+pub data Start { choice: Size, wear: Percent }
+
+// How each run starts, and the wear that each plan's stints begin with, or none for those that have
+// no tires.
+pub data Ending { starts: List<Start?>, plan_wear: List<List<Percent>?> }
 
 fn compound_of(entered: Request, name: Str) -> Compound {
   entered.compounds.first_where(compound => compound.name == name) else panic("it's listed")
@@ -28,14 +33,66 @@ pub fn arrivals(entered: Request) -> List<Tire> {
   })
 }
 
-pub fn as_stint(run: Run) -> Stint {
-  Stint {
+pub data Choice { rank: Int, wanted: Stint }
+
+pub fn choices_of(run: Run) -> List<Choice> {
+  first = Stint {
     compound: run.compound,
     laps: run.laps,
     new: run.new,
     max_start_wear: run.max_start_wear,
     wear_per_lap: run.wear_per_lap,
   }
+
+  var choices: List<Choice> = [Choice { rank: run.rank, wanted: first }]
+  var rank: Int = run.rank
+  for fallback in run.fallbacks {
+    if fallback.rank is some(own) { rank = own }
+    wanted = Stint {
+      compound: fallback.compound,
+      laps: fallback.laps,
+      new: fallback.new,
+      max_start_wear: fallback.max_start_wear,
+      wear_per_lap: fallback.wear_per_lap,
+    }
+
+    choices.push(Choice { rank, wanted })
+  }
+
+  choices
+}
+
+// A choice of the run that's at `at` among all of the weekend's.
+pub data Bid { at: Size, session: Size, run: Run, choice: Size, rank: Int, wanted: Stint }
+
+// Lists every choice in the order of their turns.
+pub fn bids_of(entered: Request) -> List<Bid> {
+  var bids = List<Bid>(), at: Size = 0
+  for session, held in entered.sessions {
+    for run in held.runs {
+      for choice, Choice { rank, wanted } in choices_of(run) {
+        bids.push(Bid { at, session, run, choice, rank, wanted })
+      }
+
+      at += 1
+    }
+  }
+
+  bids.sorted_by(bid => (bid.rank, bid.at, bid.choice))
+}
+
+// Lists the reasons that the report gives for the run's refused choices.
+pub fn reasons_given(shown: Report, session: Str, run: Str) -> List<Refusal> {
+  if shown.fallbacks.first_where(each => each.session == session and each.run == run)
+      is some(missed) {
+    return missed.tried.filter_map(each => if each.result is :refused(reason) {
+      some(reason)
+    } else {
+      none
+    })
+  }
+
+  shown.dropped.filter(each => each.session == session and each.run == run).map(each => each.reason)
 }
 
 // Returns the set after the laps, or none if it doesn't suit them.
@@ -56,9 +113,9 @@ pub fn takes(due: HandBack, compound: Str) -> Bool {
 // expects the report to say exactly that.
 pub fn act_out(entered: Request, shown: Report) -> Ending {
   var acting = Acting.new(entered, shown)
-  var run_wear = List<Percent?>()
+  var starts = List<Start?>()
   for session in entered.sessions {
-    for run in session.runs { run_wear.push(acting.drive_run(session, run)) }
+    for run in session.runs { starts.push(acting.drive_run(session, run)) }
     for due in session.hand_backs { acting.hand_back(session, due) }
   }
 
@@ -67,7 +124,7 @@ pub fn act_out(entered: Request, shown: Report) -> Ending {
 
   plan_wear =
     shown.race_plans.map(plan => plan.stints.map(stints => stints.map(stint => stint.start.wear)))
-  Ending { run_wear, plan_wear }
+  Ending { starts, plan_wear }
 }
 
 // `held` has the sets that the team still has, by name.
@@ -92,20 +149,45 @@ fn Acting.history(self, name: Str) -> edit SetHistory {
   @log.sets.first_where(set => set.name == name) else panic("{name} was entered")
 }
 
-// Returns the wear that the run began with, or none if it was dropped.
-fn Acting.drive_run(edit self, session: Session, run: Run) -> Percent? {
-  for dropped in @shown.dropped {
-    if dropped.session != session.name or dropped.run != run.name { continue }
+// The run gets the choice after those that the report refuses. Returns none if that leaves none.
+fn Acting.drive_run(edit self, session: Session, run: Run) -> Start? {
+  choices = choices_of(run)
+  reasons = reasons_given(@shown, session.name, run.name)
+  var tried = List.filled_by(reasons.size, at => TriedChoice {
+    rank: choices[at].rank,
+    result: :refused(reasons[at]),
+  })
+
+  var start: Start? = none
+  if choices.get(reasons.size) is some(granted) {
+    tire = @drive_choice(session, run, reasons.size)
+    tried.push(TriedChoice { rank: granted.rank, result: :driven(tire.name) })
+    start = Start { choice: reasons.size, wear: tire.wear }
+  } else {
     expect not run.required
-    @log.dropped.push(DroppedRun { ..dropped, rank: run.rank })
-    return none
+    @log.dropped.push(DroppedRun {
+      session: session.name,
+      run: run.name,
+      rank: run.rank,
+      reason: reasons[0],
+    })
   }
 
+  if tried.size > 1 {
+    @log.fallbacks.push(FallbackRun { session: session.name, run: run.name, tried })
+  }
+
+  start
+}
+
+// Returns the run's set as it was at the start.
+fn Acting.drive_choice(edit self, session: Session, run: Run, choice: Size) -> Tire {
   set = @shown.sets.first_where(
     set => set.outings.any(outing => outing.session == session.name and outing.run == run.name)
   ) else panic("{run.name} is neither driven nor dropped")
   tire = @held.swap_remove(set.name) else panic("{set.name} runs after it was handed back")
-  driven = drive(@entered, tire, as_stint(run)) else panic("{set.name} doesn't suit {run.name}")
+  driven = drive(@entered, tire, choices_of(run)[choice].wanted)
+    else panic("{set.name} doesn't suit {run.name}")
   @held[set.name] = driven
 
   edit history = @history(set.name)
@@ -113,11 +195,12 @@ fn Acting.drive_run(edit self, session: Session, run: Run) -> Percent? {
   history.outings.push(Outing {
     session: session.name,
     run: run.name,
+    choice,
     start: tire.condition(),
     end: history.end,
   })
 
-  tire.wear
+  tire
 }
 
 fn Acting.hand_back(edit self, session: Session, due: HandBack) {

@@ -1,7 +1,8 @@
 // Draws weekends for tests. A shape and a seed always give the same one.
 import random
 import ./request {
-  Compound, HandBack, Laps, Name, Percent, RacePlan, Request, Run, Session, Stint, TireSet,
+  Compound, Fallback, HandBack, Laps, Name, Percent, RacePlan, Request, Run, Session, Stint,
+  TireSet,
 }
 
 // A crowded weekend has many runs for each set, and a varied one has many ways to share its
@@ -57,6 +58,30 @@ pub fn light_request(compound_count: Size, session_count: Size, seed: u64) -> Re
 
   race_plans = List.filled_by(draw.count((0, 2)), at => draw.plan("plan {at}"))
   Request { compounds, sets, sessions, race_plans }
+}
+
+// Gives each run a number of fallbacks from the range, and makes some more of the runs required.
+pub fn with_fallbacks(
+  take entered: Request,
+  shape: Shape,
+  counts: (Int, Int),
+  required_share: F64,
+  seed: u64,
+) -> Request {
+  var draw = Draw {
+    shape,
+    rng: random.new(~seed),
+    compounds: entered.compounds.map(compound => compound.name),
+  }
+
+  for edit session in entered.sessions {
+    for edit run in session.runs {
+      if draw.rng.chance(required_share) { run.required = true }
+      run.fallbacks = draw.fallbacks(run, draw.count(counts))
+    }
+  }
+
+  entered
 }
 
 fn all_compounds(shape: Shape) -> List<Compound> {
@@ -118,6 +143,28 @@ fn Draw.run(edit self, name: Str) -> Run {
     max_start_wear: wanted.max_start_wear,
     wear_per_lap: wanted.wear_per_lap,
   }
+}
+
+// About half are the run with as many laps or fewer, and the rest have nothing to do with it.
+fn Draw.fallbacks(edit self, run: Run, count: Size) -> List<Fallback> {
+  var fallbacks = List<Fallback>(), rank = run.rank
+  for _ in 0..count {
+    Stint { compound, laps, new, max_start_wear, wear_per_lap } = @stint()
+    var fallback = Fallback { compound, laps, new, max_start_wear, wear_per_lap }
+    if @rng.chance(0.5) {
+      fallback.compound = run.compound
+      fallback.laps = @count((1, run.laps))
+    }
+
+    if @rng.chance(0.5) {
+      rank += @count((0, 2))
+      fallback.rank = rank
+    }
+
+    fallbacks.push(fallback)
+  }
+
+  fallbacks
 }
 
 fn Draw.hand_back(edit self) -> HandBack {

@@ -1,10 +1,10 @@
 // Judges the library's answers for weekends that are too large for the model. It can only say
 // whether some runs and plans all fit, so it asks that of each thing that a report didn't grant.
 // Like the model, it reads the request as it was entered, and calls none of the library's code.
-import ./acting { act_out, arrivals, as_stint, takes }
-import ./drawing { light_request, random_request }
+import ./acting { Bid, act_out, arrivals, bids_of, choices_of, reasons_given, takes }
+import ./drawing { light_request, random_request, with_fallbacks }
 import ./planner { Impossible, Refusal }
-import ./report { DroppedRun, Report }
+import ./report { Report }
 import ./request { Percent, Request, Stint }
 import /tires
 
@@ -88,14 +88,14 @@ fn can_hand_back(entered: Request, sets: [Released]) -> Bool {
   groups.all(group => group.0 <= group.1.count_ones())
 }
 
-// A run or a plan that's none is left out.
-data Wishes { runs: List<Ask?>, plans: List<List<Ask>?>, has_hand_backs: Bool = true }
+// Any one of a run's asks will do. A run without any is left out, and so is a plan that's none.
+data Wishes { runs: List<List<Ask>>, plans: List<List<Ask>?>, has_hand_backs: Bool = true }
 
 type Judge { entered: Request, granted: Wishes, known: Map<Chore, List<Releases>> = Map() }
 
 fn Judge.new(take entered: Request) -> Judge {
   granted = Wishes {
-    runs: List.filled(entered.sessions.sum(session => session.runs.size), none),
+    runs: List.filled(entered.sessions.sum(session => session.runs.size), []),
     plans: List.filled(entered.race_plans.size, none),
   }
 
@@ -103,11 +103,21 @@ fn Judge.new(take entered: Request) -> Judge {
 }
 
 fn Judge.fits(edit self, wishes: Wishes) -> Bool {
+  if wishes.runs.find_where(asks => asks.size > 1) is some(open) {
+    var narrowed = wishes
+    for ask in wishes.runs[open] {
+      narrowed.runs[open] = [ask]
+      if @fits(narrowed) { return true }
+    }
+
+    return false
+  }
+
   var ways: List<List<Released>> = [[]]
   for name in @entered.compounds.map(compound => compound.name) {
     chore = Chore {
       treads: @treads(name),
-      runs: wishes.runs.filter_map(run => run).filter(run => run.compound == name),
+      runs: wishes.runs.flat_map(asks => asks).filter(run => run.compound == name),
       plans: wishes.plans.map(plan => (plan else []).filter(stint => stint.compound == name)),
     }
 
@@ -144,10 +154,11 @@ fn Judge.grant_plan(edit self, plan: Size) -> Bool {
   @granted.plans[plan] is not none
 }
 
-// Grants the run, or else says why it can't fit, as NOTES.md has it.
-fn Judge.grant_run(edit self, run: Size, ask: Ask) -> Refusal? {
+// Grants the choice, or else says why it can't fit, as NOTES.md has it.
+fn Judge.grant_choice(edit self, bid: Bid) -> Refusal? {
+  ask = @ask(bid.wanted, bid.session)
   var wishes = copy @granted
-  wishes.runs[run] = ask
+  wishes.runs[bid.at] = [ask]
   if @fits(wishes) {
     @granted = wishes
     return none
@@ -165,42 +176,47 @@ fn Judge.grant_run(edit self, run: Size, ask: Ask) -> Refusal? {
   panic("the run doesn't fit beside all of the plans")
 }
 
-// A run, with its position among all of the weekend's.
-type Bid { at: Size, session: Size, run: request.Run }
-
-fn bids_by_priority(entered: Request) -> List<Bid> {
-  var bids = List<Bid>()
-  for session, held in entered.sessions {
-    for run in held.runs { bids.push(Bid { at: bids.size, session, run }) }
-  }
-
-  bids.sorted_by(bid => (not bid.run.required, bid.run.rank, bid.at))
-}
-
-// Grants the protected plans and then the runs, and returns the runs that have to be dropped.
-fn Judge.admit(edit self) -> List<DroppedRun> {
+// Grants the protected plans, and some choice for each required run.
+fn Judge.admit(edit self) {
   if not @fits(@granted) { fail Impossible.hand_backs }
   for at, plan in copy @entered.race_plans {
     if plan.protected and not @grant_plan(at) { fail Impossible.protected_plan(plan.name) }
   }
 
-  var dropped = List<DroppedRun?>.filled(@granted.runs.size, none)
-  for bid in bids_by_priority(@entered) {
-    reason = @grant_run(bid.at, @ask(as_stint(bid.run), bid.session)) else continue
-    session = @entered.sessions[bid.session].name
-    if bid.run.required { fail Impossible.required_run(session, bid.run.name, reason) }
-    dropped[bid.at] = DroppedRun { session, run: bid.run.name, rank: bid.run.rank, reason }
+  for bid in bids_of(@entered).filter(bid => bid.run.required and bid.choice == 0) {
+    first_reason = @grant_choice(bid)
+    @granted.runs[bid.at] = choices_of(bid.run).map(each => @ask(each.wanted, bid.session))
+    if first_reason is some(reason) and not @fits(@granted) {
+      fail Impossible.required_run(@entered.sessions[bid.session].name, bid.run.name, reason)
+    }
+  }
+}
+
+// Gives each choice its turn, and expects the report to grant or refuse it alike. Returns those
+// that are granted.
+fn Judge.check_turns(edit self, shown: Report) -> List<Bid> {
+  var driven = List<Bid>()
+  for bid in bids_of(@entered) {
+    if driven.any(each => each.at == bid.at) { continue }
+    truth = @grant_choice(bid)
+    expect reasons_given(shown, @entered.sessions[bid.session].name, bid.run.name).get(bid.choice)
+      == truth
+    if truth is none {
+      driven.push(bid)
+    } else if bid.run.required {
+      _ = @granted.runs[bid.at].remove(0)
+    }
   }
 
-  dropped.filter_map(run => run)
+  driven
 }
 
 // Expects that the run can't start with less wear than it was given, and then holds it there.
 fn Judge.hold_run(edit self, run: Size, given: Percent) {
-  ask = @granted.runs[run] else panic("only a granted run has tires")
-  @granted.runs[run] = Ask { ..ask, max_start_wear: given.units - 1 }
+  [ask] = copy @granted.runs[run] else panic("only a granted run has tires")
+  @granted.runs[run] = [Ask { ..ask, max_start_wear: given.units - 1 }]
   expect not @fits(@granted)
-  @granted.runs[run] = Ask { ..ask, max_start_wear: given.units }
+  @granted.runs[run] = [Ask { ..ask, max_start_wear: given.units }]
 }
 
 fn Judge.hold_plan(edit self, plan: Size, given: [Percent]) {
@@ -216,7 +232,8 @@ fn Judge.hold_plan(edit self, plan: Size, given: [Percent]) {
 }
 
 fn Judge.check_report(edit self, shown: Report) {
-  expect shown.dropped == @admit()
+  @admit()
+  driven = @check_turns(shown)
 
   ending = act_out(@entered, shown)
   plans = copy @entered.race_plans
@@ -224,8 +241,9 @@ fn Judge.check_report(edit self, shown: Report) {
     if plan.protected and ending.plan_wear[at] is some(given) { @hold_plan(at, given) }
   }
 
-  for bid in bids_by_priority(@entered) {
-    if ending.run_wear[bid.at] is some(given) { @hold_run(bid.at, given) }
+  for bid in driven.sorted_by(bid => not bid.run.required) {
+    start = ending.starts[bid.at] else panic("a granted run is driven")
+    @hold_run(bid.at, start.wear)
   }
 
   for at, plan in plans {
@@ -239,7 +257,7 @@ fn Judge.check_report(edit self, shown: Report) {
 fn check_answer(entered: Request) -> Bool {
   var judge = Judge.new(entered)
   shown = tires.allocate(entered) catch Impossible(said) {
-    _ = judge.admit() catch truth {
+    judge.admit() catch truth {
       expect said == truth
       return false
     }
@@ -261,4 +279,17 @@ test "so does a light weekend with eight hand-backs" {
   set_time_limit(120s)
   is_possible = List.filled_by(100, seed => check_answer(light_request(3, 8, u64(seed))))
   expect 25 <= is_possible.count(each => each) <= 75
+}
+
+// Short fallbacks let many more runs share a compound, and the judge tries every way to pack them.
+// So this keeps to five runs a session.
+test "so does a weekend of a real size with two fallbacks on every run" {
+  set_time_limit(120s)
+  is_possible = List.filled_by(60, seed => {
+    var entered = random_request(:real, u64(seed))
+    for edit session in entered.sessions { session.runs.truncate(5) }
+    check_answer(with_fallbacks(entered, :real, (2, 2), 0.1, u64(seed)))
+  })
+
+  expect 30 <= is_possible.count(each => each) <= 54
 }

@@ -1,21 +1,30 @@
 // Compares the library with a model that tries every way to give out the sets of a small weekend.
 // The model reads the request as it was entered, and calls none of the library's code.
-import ./acting { Ending, Tire, act_out, arrivals, as_stint, drive, takes }
-import ./drawing { SmallShape, random_request }
+import ./acting {
+  Bid, Ending, Start, Tire, act_out, arrivals, bids_of, choices_of, drive, reasons_given, takes,
+}
+import ./drawing { SmallShape, random_request, with_fallbacks }
 import ./planner { Impossible, Refusal }
 import ./report { Report }
 import ./request { HandBack, Percent, Request, Run, Stint }
 import /tires
 
-// One way through the sessions: the sets that are left, and the wear that each run began with.
-type Way { tires: List<Tire>, run_wear: List<Percent?> }
+// One way through the sessions: the sets that are left, and how each run started.
+type Way { tires: List<Tire>, starts: List<Start?> }
 
 fn ways_on_from_run(entered: Request, way: Way, run: Run) -> List<Way> {
-  var ways: List<Way> = [Way { tires: way.tires, run_wear: way.run_wear + [none] }]
-  for at, tire in way.tires {
-    var next = Way { tires: way.tires, run_wear: way.run_wear + [some(tire.wear)] }
-    next.tires[at] = drive(entered, tire, as_stint(run)) else continue
-    ways.push(next)
+  var ways: List<Way> = [Way { tires: way.tires, starts: way.starts + [none] }]
+  for choice, each in choices_of(run) {
+    for at, tire in way.tires {
+      driven = drive(entered, tire, each.wanted) else continue
+      var next = Way {
+        tires: way.tires,
+        starts: way.starts + [some(Start { choice, wear: tire.wear })],
+      }
+
+      next.tires[at] = driven
+      ways.push(next)
+    }
   }
 
   ways
@@ -24,7 +33,7 @@ fn ways_on_from_run(entered: Request, way: Way, run: Run) -> List<Way> {
 fn ways_to_give_one_back(way: Way, due: HandBack) -> List<Way> {
   way.tires
     .filter(tire => takes(due, tire.compound))
-    .map(gone => Way { tires: way.tires.filter(tire => tire != gone), run_wear: way.run_wear })
+    .map(gone => Way { tires: way.tires.filter(tire => tire != gone), starts: way.starts })
 }
 
 // Lists the stints' wear at their starts, for each way to race them.
@@ -43,7 +52,7 @@ fn ways_to_race(entered: Request, left: [Tire], stints: [Stint]) -> List<List<Pe
 
 // Lists each way through the sessions, with the freshest start that it leaves for each plan.
 fn all_endings(entered: Request) -> List<Ending> {
-  var ways: List<Way> = [Way { tires: arrivals(entered), run_wear: [] }]
+  var ways: List<Way> = [Way { tires: arrivals(entered), starts: [] }]
   for session in entered.sessions {
     for run in session.runs {
       ways = ways.flat_map(way => ways_on_from_run(entered, way, run))
@@ -58,7 +67,7 @@ fn all_endings(entered: Request) -> List<Ending> {
   }
 
   endings = ways.map(way => Ending {
-    run_wear: way.run_wear,
+    starts: way.starts,
     plan_wear: entered.race_plans.map(plan => ways_to_race(entered, way.tires, plan.stints).min()),
   })
 
@@ -70,23 +79,16 @@ fn keep_least<K: Ordered + Equal + Copy>(edit endings: List<Ending>, key: fn(End
   endings = endings.filter(ending => key(ending) == least)
 }
 
-// A run, with its position among all of the weekend's.
-type Bid { at: Size, session: Text, run: Run }
-
 type Model {
   entered: Request,
-  bids: List<Bid>,  // By priority.
+  bids: List<Bid>,  // In the order of their turns.
   protected_plans: List<Size>,
   endings: List<Ending>,
   endings_without_hand_backs: List<Ending>,
 }
 
 fn Model.new(take entered: Request) -> Model {
-  var bids = List<Bid>(), protected_plans = List<Size>()
-  for session in entered.sessions {
-    for run in session.runs { bids.push(Bid { at: bids.size, session: session.name, run }) }
-  }
-
+  var protected_plans = List<Size>()
   for at, plan in entered.race_plans {
     if plan.protected { protected_plans.push(at) }
   }
@@ -94,7 +96,7 @@ fn Model.new(take entered: Request) -> Model {
   var lenient = copy entered
   for edit session in lenient.sessions { session.hand_backs.clear() }
   Model {
-    bids: bids.sorted_by(bid => (not bid.run.required, bid.run.rank, bid.at)),
+    bids: bids_of(entered),
     protected_plans,
     endings: all_endings(entered),
     endings_without_hand_backs: all_endings(lenient),
@@ -102,12 +104,23 @@ fn Model.new(take entered: Request) -> Model {
   }
 }
 
-fn Ending.serves(self, runs: [Size], plans: [Size]) -> Bool {
-  runs.all(at => @run_wear[at] is not none) and plans.all(at => @plan_wear[at] is not none)
+// The runs that have to be driven, each with the choices that would do.
+type Owed = Map<Size, List<Size>>
+
+fn Ending.serves(self, runs: Owed, plans: [Size]) -> Bool {
+  runs.all((at, choices) => @starts[at] is some(start) and choices.has(start.choice))
+    and plans.all(at => @plan_wear[at] is not none)
 }
 
+// Lists the required runs' first choices, by rank.
+fn Model.required(self) -> List<Bid> { @bids.filter(bid => bid.run.required and bid.choice == 0) }
+
+fn any_choice(run: Run) -> List<Size> { List.filled_by(run.fallbacks.size + 1, choice => choice) }
+
+fn Model.owed_at_first(self) -> Owed { Map.of(@required(), bid => (bid.at, any_choice(bid.run))) }
+
 // Names the first protected plan that, with those before it, can't have tires beside these runs.
-fn Model.plan_in_the_way(self, runs: [Size]) -> Text? {
+fn Model.plan_in_the_way(self, runs: Owed) -> Text? {
   for before, plan in @protected_plans {
     if not @endings.any(ending => ending.serves(runs, @protected_plans[..before + 1])) {
       return @entered.race_plans[plan].name
@@ -117,10 +130,11 @@ fn Model.plan_in_the_way(self, runs: [Size]) -> Text? {
   none
 }
 
-// Says why the run can't join the admitted ones, as NOTES.md has it. Returns none if it can.
-fn Model.refusal(self, admitted: [Size], bid: Bid) -> Refusal? {
-  runs = admitted + [bid.at]
-  if arrivals(@entered).all(tire => drive(@entered, tire, as_stint(bid.run)) is none) {
+// Says why the choice can't join what's owed, as NOTES.md has it. Returns none if it can.
+fn Model.refusal(self, owed: Owed, bid: Bid) -> Refusal? {
+  var runs = owed
+  runs[bid.at] = [bid.choice]
+  if arrivals(@entered).all(tire => drive(@entered, tire, bid.wanted) is none) {
     return :no_suitable_set
   }
 
@@ -131,15 +145,15 @@ fn Model.refusal(self, admitted: [Size], bid: Bid) -> Refusal? {
 
 fn Model.why_impossible(self) -> Impossible? {
   if @endings.is_empty() { return :hand_backs }
-  if @plan_in_the_way([]) is some(name) { return :protected_plan(name) }
+  if @plan_in_the_way(Owed()) is some(name) { return :protected_plan(name) }
 
-  var admitted = List<Size>()
-  for bid in @bids.filter(bid => bid.run.required) {
-    if @refusal(admitted, bid) is some(reason) {
-      return :required_run(bid.session, bid.run.name, reason)
-    }
-
-    admitted.push(bid.at)
+  var owed = Owed()
+  for bid in @required() {
+    first_reason = @refusal(owed, bid)
+    owed[bid.at] = any_choice(bid.run)
+    if @endings.any(ending => ending.serves(owed, @protected_plans)) { continue }
+    reason = first_reason else panic("no choice fits, so the first doesn't")
+    return :required_run(@entered.sessions[bid.session].name, bid.run.name, reason)
   }
 
   none
@@ -147,20 +161,21 @@ fn Model.why_impossible(self) -> Impossible? {
 
 // Narrows the endings by each priority in turn. Returns none if the weekend is impossible.
 fn Model.best_ending(self) -> Ending? {
-  required = @bids.filter(bid => bid.run.required).map(bid => bid.at)
+  required = @owed_at_first()
   var endings = @endings.filter(ending => ending.serves(required, @protected_plans))
   if endings.is_empty() { return none }
 
   for bid in @bids {
-    keep_least(edit endings, ending => ending.run_wear[bid.at] is none)
+    keep_least(edit endings, ending => ending.starts[bid.at]?.choice != bid.choice)
   }
 
   for at in @protected_plans {
     keep_least(edit endings, ending => ending.plan_wear[at] else [])
   }
 
-  for bid in @bids {
-    keep_least(edit endings, ending => ending.run_wear[bid.at] else 0)
+  granted = @bids.filter(bid => endings[0].starts[bid.at]?.choice == bid.choice)
+  for bid in granted.sorted_by(bid => not bid.run.required) {
+    keep_least(edit endings, ending => ending.starts[bid.at]?.wear else 0)
   }
 
   for at in 0..@entered.race_plans.size {
@@ -170,8 +185,8 @@ fn Model.best_ending(self) -> Ending? {
   endings[0]
 }
 
-// Tests that what was said of a run is true, given what's really in its way. A search that gave up
-// may say less.
+// Tests that what was said of a choice is true, given what's really in its way. A search that gave
+// up may say less.
 fn is_truthful(said: Refusal?, truth: Refusal?) -> Bool {
   match said {
     some(:search_gave_up) => true
@@ -180,18 +195,22 @@ fn is_truthful(said: Refusal?, truth: Refusal?) -> Bool {
   }
 }
 
-// Judges each run against the ones that the report admitted ahead of it, which needn't be the best
-// ones if the search gave up.
-fn Model.check_drops(self, shown: Report) {
-  var admitted = List<Size>()
+// Judges each choice against the ones that the report granted ahead of it, which needn't be the
+// best ones if the search gave up.
+fn Model.check_turns(self, shown: Report) {
+  var owed = @owed_at_first()
   for bid in @bids {
-    said = shown.dropped.first_where(
-      each => each.session == bid.session and each.run == bid.run.name
-    )?.reason
-    truth = @refusal(admitted, bid)
+    reasons = reasons_given(shown, @entered.sessions[bid.session].name, bid.run.name)
+    if bid.choice > reasons.size { continue }
+    said: Refusal? = reasons.get(bid.choice)
+    truth = @refusal(owed, bid)
     expect is_truthful(said, truth)
     if shown.is_exhaustive { expect said == truth }
-    if said is none { admitted.push(bid.at) }
+    if said is none {
+      owed[bid.at] = [bid.choice]
+    } else if edit owed.get(bid.at) is some(choices) {
+      choices.retain(choice => choice != bid.choice)
+    }
   }
 }
 
@@ -218,7 +237,7 @@ fn Model.check_call(self, max_dead_ends: Size) -> Result {
   }
 
   ending = act_out(@entered, shown)
-  @check_drops(shown)
+  @check_turns(shown)
   if not shown.is_exhaustive { return :cut_short }
   expect ending == @best_ending()
   :best
@@ -246,8 +265,20 @@ test "any small weekend gets the model's answer, or is told that the search gave
   _ = compare_with_model(random_request(shape, seed))
 }
 
-fn compare_fixed_sample(shape: SmallShape) {
-  results = List.filled_by(1000, seed => compare_with_model(random_request(shape, u64(seed))))
+// The model tries every choice on every set, so this keeps to two runs a session.
+fn request_with_fallbacks(shape: SmallShape, seed: u64) -> Request {
+  var entered = random_request(shape, seed)
+  for edit session in entered.sessions { session.runs.truncate(2) }
+  with_fallbacks(entered, shape, (0, 2), 0.3, seed)
+}
+
+test "so does one with fallbacks" (shape: SmallShape, seed: u64) {
+  set_time_limit(120s)
+  _ = compare_with_model(request_with_fallbacks(shape, seed))
+}
+
+fn compare_fixed_sample(request_of: fn(u64) -> Request) {
+  results = List.filled_by(1000, seed => compare_with_model(request_of(u64(seed))))
   expect 300 <= results.count(each => each.has(:best)) <= 900
   expect results.count(each => each.has(:cut_short)) >= 50
   expect results.count(each => each.has(:undecided)) >= 50
@@ -255,10 +286,16 @@ fn compare_fixed_sample(shape: SmallShape) {
 
 test "a fixed sample of crowded weekends agrees with the model" {
   set_time_limit(120s)
-  compare_fixed_sample(:crowded)
+  compare_fixed_sample(seed => random_request(:crowded, seed))
 }
 
 test "a fixed sample of weekends with three to five compounds agrees with the model" {
   set_time_limit(120s)
-  compare_fixed_sample(:varied)
+  compare_fixed_sample(seed => random_request(:varied, seed))
+}
+
+test "a fixed sample of each shape, with fallbacks, agrees with the model" {
+  set_time_limit(5m)
+  shape: SmallShape = each(:crowded, :varied)
+  compare_fixed_sample(seed => request_with_fallbacks(shape, seed))
 }
