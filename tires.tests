@@ -1,5 +1,5 @@
 import ./src/acting { act_out }
-import ./src/drawing { light_request, random_request }
+import ./src/drawing { light_request, random_request, with_fallbacks }
 import ./src/samples { fallback, falling_back, race_plan, sample_request, session, soft_run, stint }
 
 test "the report has each set's weekend, the hand-backs, the plans and the dropped runs" {
@@ -108,11 +108,16 @@ test "a fallback can't have a set that has to go back" {
 test "a report of a real size can be acted out, however soon the search gives up" {
   set_time_limit(120s)
   max_dead_ends: Size = each(10, 50, 2000)
+  has_fallbacks = each(false, true)
 
   // A small limit leaves most weekends undecided, so it takes more draws to get as many reports.
   var reported = 0
   for seed in 0..1000 {
-    entered = random_request(:real, u64(seed))
+    var entered = random_request(:real, u64(seed))
+    if has_fallbacks {
+      entered = with_fallbacks(entered, :real, (0, 3), 0.1, u64(seed))
+    }
+
     shown = allocate(entered, max_dead_ends) catch e {
       expect e is not Invalid(_)
       continue
@@ -151,4 +156,17 @@ test "the search never gives up on a light weekend" {
 test "nor on these weekends of a real size, whose hand-backs are hard to share out" {
   seed: u64 = each(649, 964, 1744, 1817, 2158, 2552, 2565, 2593, 2686, 2739)
   _ = check_is_decided(random_request(:real, seed))
+}
+
+const grand_prix: [u8] = embed "examples/grand_prix.json"
+
+test "nor on a grand prix with two fallbacks on every run, and all of qualifying required" {
+  set_time_limit(120s)
+  var entered = Request.from_json(grand_prix)
+  for edit run in entered.sessions[3].runs { run.required = true }
+  is_possible = List.filled_by(
+    300,
+    seed => check_is_decided(with_fallbacks(entered, :real, (2, 2), 0.0, u64(seed))),
+  )
+  expect is_possible.count(each => each) >= 250
 }

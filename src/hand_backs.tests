@@ -1,5 +1,5 @@
 import ./acting { takes }
-import ./drawing { Shape, SmallShape, random_request }
+import ./drawing { Shape, SmallShape, random_request, with_fallbacks }
 import ./report { Report, SetHistory }
 import ./request { HandBack, Request, Session }
 import ./samples { first_choices, race_plan, sample_request, session, soft_run, stint }
@@ -82,7 +82,9 @@ fn check_most_worn(entered: Request) -> Bool {
 }
 
 test "no other choice among the free sets hands back more wear" (shape: SmallShape, seed: u64) {
-  _ = check_most_worn(random_request(shape, seed))
+  entered = random_request(shape, seed)
+  _ = check_most_worn(entered)
+  _ = check_most_worn(with_fallbacks(entered, shape, (0, 2), 0.1, seed))
 }
 
 test "the most worn sets go back in a fixed sample of each shape" {
