@@ -148,6 +148,9 @@ fn run_of(
 
   var choices: List<Choice> = [Choice { rank: run.rank, need: need_of(compounds, stint) }]
   for at, fallback in run.fallbacks {
+    invariant choices.size == at + 1
+    invariant every done, choice in choices { choice.is_as_entered(compounds, run, done) }
+
     rank = fallback.rank else choices[at].rank
     if rank < choices[at].rank { fail Invalid.rank_improves(session_name, run.name, at + 1) }
     choices.push(Choice { rank, need: need_of(compounds, stint_of(fallback)) })

@@ -109,7 +109,31 @@ pub proof fn keeps_outings(entered: Request, outcome: Outcome, shown: Report) {
   require is_faithful(entered, outcome, shown)
   claim outings_are_as_asked(entered, shown)
 
-  runs_have_sources(entered, outcome.allocation.weekend)
+  made = outcome.allocation
+  prove every set, history in shown.sets {
+    every each, outing in history.outings { was_asked_for(entered, history, outing) }
+  } by {
+    at = positions_of(set, report.run_sets(made), made.weekend.runs.size)[each]
+    keeps_outing(entered, made, history, outing, set, at)
+  }
+}
+
+proof fn keeps_outing(
+  entered: Request,
+  made: Allocation,
+  history: SetHistory,
+  outing: report.Outing,
+  set: Size,
+  at: Int,
+) {
+  require made.weekend.is_as_entered(entered),
+    entered.is_valid(),
+    history.shows(made, set),
+    outing.shows(made, set, at)
+  require made.assignment.drives[at]?.set == set
+  claim was_asked_for(entered, history, outing)
+
+  finds_source(entered, made.weekend, at, entered.sessions.size)
 }
 
 // A session's name and a run's name pick out one run.
