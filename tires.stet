@@ -70,6 +70,8 @@ pub fn allocate(entered: Request, max_dead_ends: Size = default_max_dead_ends) -
   claim if succeeds { promises.no_set_is_overused(result) }
   claim if succeeds { promises.plans_have_tires(entered, result) }
   claim if succeeds { promises.no_run_is_lost(entered, result) }
+  claim if succeeds { promises.no_run_is_driven_twice(result) }
+  claim if succeeds { promises.no_fallback_is_silent(result) }
 
   outcome = planner.allocate(Weekend.of(entered), max_dead_ends)
   shown = report.of(outcome)
@@ -79,5 +81,7 @@ pub fn allocate(entered: Request, max_dead_ends: Size = default_max_dead_ends) -
   proof promises.keeps_outings(entered, outcome, shown)
   proof promises.keeps_plans(entered, outcome, shown)
   proof promises.keeps_runs(entered, outcome, shown)
+  proof promises.keeps_runs_single(entered, outcome, shown)
+  proof promises.keeps_fallbacks(outcome, shown)
   shown
 }

@@ -176,3 +176,36 @@ spec fn is_driven(shown: Report, session: Text, run: Text) -> Bool {
 spec fn is_dropped(shown: Report, session: Text, run: Text) -> Bool {
   any dropped in shown.dropped { dropped.session == session and dropped.run == run }
 }
+
+// No run is driven twice, on one set or on two, by the same choice or by another.
+pub spec fn no_run_is_driven_twice(shown: Report) -> Bool {
+  every at, set in shown.sets {
+    every other_at, other_set in shown.sets {
+      every slot, outing in set.outings {
+        every other_slot, other in other_set.outings {
+          outing.session != other.session
+            or outing.run != other.run
+            or (at == other_at and slot == other_slot)
+        }
+      }
+    }
+  }
+}
+
+// A run that's driven on a fallback is listed among the fallbacks, with each earlier choice
+// refused.
+pub spec fn no_fallback_is_silent(shown: Report) -> Bool {
+  every set in shown.sets {
+    every outing in set.outings {
+      outing.choice == 0 or any missed in shown.fallbacks { leads_to(missed, outing, set.name) }
+    }
+  }
+}
+
+spec fn leads_to(missed: report.FallbackRun, outing: report.Outing, set: Text) -> Bool {
+  missed.session == outing.session
+    and missed.run == outing.run
+    and missed.tried.size == outing.choice + 1
+    and missed.tried[outing.choice].result == :driven(set)
+    and every earlier in 0..outing.choice { missed.tried[earlier].result is :refused(_) }
+}

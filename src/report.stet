@@ -126,9 +126,16 @@ fn stint(made: Allocation, set: Size, need: Need) -> Stint {
 }
 
 fn fallback_runs(outcome: Outcome) -> List<FallbackRun> {
+  claim shows_fallbacks(result, outcome)
+
   whole = outcome.allocation.weekend
   var missed = List<FallbackRun>()
   for at, run in whole.runs {
+    spec done = positions_of(true, first_misses(outcome.allocation), at)
+
+    invariant missed.size == done.size
+    invariant every each, shown in missed { shown.shows(outcome, done[each]) }
+
     if run.choices.size == 1 or outcome.refusals[at].is_empty() { continue }
     missed.push(FallbackRun {
       session: whole.sessions[run.session],
@@ -141,6 +148,8 @@ fn fallback_runs(outcome: Outcome) -> List<FallbackRun> {
 }
 
 fn tried_choices(outcome: Outcome, at: Size) -> List<TriedChoice> {
+  claim shows_tries(result, outcome, at)
+
   whole = outcome.allocation.weekend
   choices = whole.runs[at].choices
   var tried = List.filled_by(outcome.refusals[at].size, choice => TriedChoice {
@@ -193,6 +202,7 @@ internal spec fn Report.shows(self, outcome: Outcome) -> Bool {
     and every at, set in @sets { set.shows(made, at) }
     and every at, due in @hand_backs { due.shows(made, at) }
     and every at, plan in @race_plans { plan.shows(made, at) }
+    and shows_fallbacks(@fallbacks, outcome)
     and shows_drops(@dropped, outcome)
     and @is_exhaustive == outcome.is_exhaustive
 }
@@ -246,6 +256,33 @@ internal spec fn Stint.shows(self, made: Allocation, set: Int, need: Need) -> Bo
     and @end.wear.units == @start.wear.units + need.wear.units
 }
 
+pub spec fn shows_fallbacks(missed: [FallbackRun], outcome: Outcome) -> Bool {
+  made = outcome.allocation
+  runs = positions_of(true, first_misses(made), made.weekend.runs.size)
+  missed.size == runs.size and every each, run in missed { run.shows(outcome, runs[each]) }
+}
+
+internal spec fn FallbackRun.shows(self, outcome: Outcome, at: Int) -> Bool {
+  run = outcome.allocation.weekend.runs.get(at) else return false
+  outcome.allocation.weekend.sessions.get(run.session) == @session
+    and @run == run.name
+    and shows_tries(@tried, outcome, at)
+}
+
+pub spec fn shows_tries(tried: [TriedChoice], outcome: Outcome, at: Int) -> Bool {
+  whole = outcome.allocation.weekend
+  run = whole.runs.get(at) else return false
+  given = outcome.allocation.assignment.drives[at]
+  tried.size == (if given is some(drive) { drive.choice + 1 } else { run.choices.size })
+    and every choice, shown in tried {
+      shown.rank == run.choices[choice].rank and match shown.result {
+        :driven(set) =>
+          given is some(drive) and drive.choice == choice and set == whole.sets[drive.set].name
+        :refused(reason) => outcome.refusals[at].get(choice) == reason
+      }
+    }
+}
+
 pub spec fn shows_drops(dropped: [DroppedRun], outcome: Outcome) -> Bool {
   made = outcome.allocation
   runs = positions_of(none, run_sets(made), made.weekend.runs.size)
@@ -272,8 +309,14 @@ pub spec fn run_sets(made: Allocation) -> [Size?] {
   made.assignment.drives.map(drive => drive?.set)
 }
 
+// For each run, whether it has fallbacks and missed its first choice.
+pub spec fn first_misses(made: Allocation) -> [Bool] {
+  range_list(0, made.weekend.runs.size)
+    .map(at => made.weekend.runs[at].choices.size > 1 and made.assignment.drives[at]?.choice != 0)
+}
+
 // Lists where `wanted` is among the first `count` entries, in order.
-pub spec fn positions_of(wanted: Size?, entries: [Size?], count: Int) -> [Int] {
+pub spec fn positions_of<T: Equal>(wanted: T, entries: [T], count: Int) -> [Int] {
   require 0 <= count <= entries.size
   claim every at in result { 0 <= at < count and entries[at] == wanted }
   claim every at in 0..count { entries[at] != wanted or result.has(at) }

@@ -182,3 +182,46 @@ pub proof fn keeps_runs(entered: Request, outcome: Outcome, shown: Report) {
     shows_run(entered, outcome, shown, runs_before(entered, at) + each, session.name)
   }
 }
+
+pub proof fn keeps_runs_single(entered: Request, outcome: Outcome, shown: Report) {
+  require is_faithful(entered, outcome, shown)
+  claim no_run_is_driven_twice(shown)
+
+  run_names_differ(entered, outcome.allocation.weekend)
+}
+
+proof fn shows_fallback(
+  outcome: Outcome,
+  shown: Report,
+  outing: report.Outing,
+  set: Size,
+  at: Int,
+) {
+  spec made = outcome.allocation
+
+  require shown.shows(outcome), outing.shows(made, set, at), made.assignment.drives[at]?.set == set
+
+  claim outing.choice == 0
+    or any missed in shown.fallbacks { leads_to(missed, outing, made.weekend.sets[set].name) }
+
+  prove report.first_misses(made)[at]
+    == (outing.choice != 0 and made.weekend.runs[at].choices.size > 1)
+  if positions_of(true, report.first_misses(made), made.weekend.runs.size).find(at) is some(slot) {
+    prove shown.fallbacks[slot].shows(outcome, at)
+  }
+}
+
+pub proof fn keeps_fallbacks(outcome: Outcome, shown: Report) {
+  require shown.shows(outcome)
+  claim no_fallback_is_silent(shown)
+
+  made = outcome.allocation
+  prove every set, history in shown.sets {
+    every each, outing in history.outings {
+      outing.choice == 0 or any missed in shown.fallbacks { leads_to(missed, outing, history.name) }
+    }
+  } by {
+    at = positions_of(set, report.run_sets(made), made.weekend.runs.size)[each]
+    shows_fallback(outcome, shown, outing, set, at)
+  }
+}
