@@ -63,6 +63,8 @@ fn history(made: Allocation, set: Size) -> SetHistory {
     spec done = positions_of(set, run_sets(made), at)
 
     invariant outings.size == done.size
+
+    // The outings so far are those of the set's runs that are done.
     invariant every each, outing in outings { outing.shows(made, set, done[each]) }
 
     drive = made.assignment.drives[at] else continue
@@ -134,6 +136,8 @@ fn fallback_runs(outcome: Outcome) -> List<FallbackRun> {
     spec done = positions_of(true, first_misses(outcome.allocation), at)
 
     invariant missed.size == done.size
+
+    // The entries so far are those of the runs that are done.
     invariant every each, shown in missed { shown.shows(outcome, done[each]) }
 
     if run.choices.size == 1 or outcome.refusals[at].is_empty() { continue }

@@ -65,7 +65,10 @@ pub fn Weekend.of(entered: Request) -> Weekend {
 
   var runs = List<Run>(), hand_backs = List<HandBack>()
   for at, session in entered.sessions {
+    // The sessions that are done had no mistake.
     invariant every done in 0..at { entered.sessions[done].is_valid(compounds) }
+
+    // The runs so far are those of the sessions that are done.
     invariant has_runs_of(runs, entered, at)
 
     // Like the runs, the hand-backs so far are those of the sessions that are done.

@@ -147,7 +147,6 @@ proof fn run_names_differ(entered: Request, whole: Weekend) {
     }
   }
 
-  names_differ(entered, whole)
   runs_have_sources(entered, whole)
 }
 
@@ -206,9 +205,6 @@ proof fn shows_fallback(
 
   prove report.first_misses(made)[at]
     == (outing.choice != 0 and made.weekend.runs[at].choices.size > 1)
-  if positions_of(true, report.first_misses(made), made.weekend.runs.size).find(at) is some(slot) {
-    prove shown.fallbacks[slot].shows(outcome, at)
-  }
 }
 
 pub proof fn keeps_fallbacks(outcome: Outcome, shown: Report) {
