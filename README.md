@@ -1,8 +1,8 @@
 # Race weekend tire sets
 
 Divides a car's tire sets among practice, qualifying and race plans. It protects the chosen plans,
-gives the runs new or used sets in order of rank, and picks what to hand back. It shows each set's
-weekend, and why each dropped run was dropped.
+gives the runs new or used sets in order of rank, and picks what to hand back. A run can say what
+it would settle for. The report shows each set's weekend, and why each run fell back or was dropped.
 
     stet build
     tmp/main examples/small.json
@@ -48,27 +48,49 @@ tread, with up to three decimal places. An unknown field is an error.
 | `compounds` | `name`, `lap_limit`, `wear_per_lap` | |
 | `sets` | `name`, `compound` | its own `lap_limit`, and `laps_done` and `wear` if it arrives used |
 | `sessions`, in order | `name` | `runs`, `hand_backs` |
-| a session's `runs`, in order | `name`, `rank` (1 is best), `compound`, `laps` | `required`, `new`, `max_start_wear`, its own `wear_per_lap` |
+| a session's `runs`, in order | `name`, `rank` (1 is best), `compound`, `laps` | `required`, `new`, `max_start_wear`, its own `wear_per_lap`, `fallbacks` |
+| a run's `fallbacks`, best first | `compound`, `laps` | `rank`, `new`, `max_start_wear`, its own `wear_per_lap` |
 | a session's `hand_backs`, due as it ends | `count` | the `compounds` that it takes |
 | `race_plans` | `name`, `protected`, `stints` | |
 | a plan's `stints` | `compound`, `laps` | `new`, `max_start_wear`, its own `wear_per_lap` |
+
+### Fallbacks
+
+A run's choices are the run as entered, and then its fallbacks. This one would settle for a used set:
+
+    {"name": "Q3", "rank": 2, "compound": "soft", "laps": 3, "new": true,
+     "fallbacks": [{"compound": "soft", "laps": 3, "max_start_wear": 12}]}
+
+A fallback inherits none of the run's demands. Its rank is that of the choice before it, unless it's
+given a worse one. A run that's driven on it reads `Q3 (fallback 1)` under Sets. If a run has
+fallbacks and missed its first choice, a table before Dropped runs has each choice that was tried:
+
+    Fallbacks
+    Session  Run  Choice      Rank  Result
+    Quali    Q3   first       2     the sets that could do it go to runs that outrank it
+    Quali    Q3   fallback 1  2     driven on S1
+
+A run is dropped only if every choice was refused, and is listed with its first one's rank and reason.
 
 ## Who gets what
 
 Nothing on this list is given up for something below it.
 
-1. The hand-backs, the protected plans and the required runs.
-2. Each optional run, by rank.
+1. The hand-backs, the protected plans, and some choice for each required run.
+2. Each choice of each run, required or not, by rank, if its run has none yet. In a tie the run that's
+   driven first goes first, with its choices in order.
 3. The freshest sets for the protected plans' stints, in the order that they're listed.
-4. The freshest sets for the required runs, and then for the others, by rank.
+4. The freshest sets for the required runs, and then for the others, by the rank of the choice that
+   each got.
 5. Each plan that isn't protected, and the freshest sets for it.
 
 Of the sets that this leaves free, the most worn are handed back.
 
 Fitting runs onto sets is bin packing, so the search gives up on a question after
-`--max-dead-ends` (100,000 by default). The report then says so, and marks any run that was dropped
-for that reason. Runs of a lower rank may then get the tires that it could have had. If a run is
-known not to fit, but the search gave up on why, the report says that and blames nothing.
+`--max-dead-ends` (100,000 by default). The report then says so, and marks any choice that was
+refused for that reason. The run's next choice still gets its turn, and choices of a lower rank may
+get the tires that it could have had. If a choice is known not to fit, but the search gave up on why,
+the report says that and blames nothing.
 
 What makes it hard is many runs on one compound. On generated weekends, with half of the sets used,
 or all of them where there's one compound:
@@ -81,11 +103,23 @@ or all of them where there's one compound:
 | 13 | 1 | 30 | 42 of 80 | 7 | 7 s |
 | 100 | 3 | 150 | 4 of 4 | 0 | 17 s |
 
+These have the grand prix example's sets, some of them used, and its hand-backs and plans. Every run
+has two drawn fallbacks, and all of qualifying is required. Those that have no allocation aren't counted.
+
+| Runs | Practice on softs | Gave up on something | Slowest |
+|-|-|-|-|
+| The example's 18 | | 0 of 1,767 | 0.01 s |
+| 30, with 6 to 12 in qualifying | Half, of up to 16 laps | 0 of 2,937 | 0.03 s |
+| 24, with 6 in qualifying | 5 in 7, of up to 10 laps | 2 of 788 | 0.3 s |
+| 30, with 6 to 12 in qualifying | 5 in 7, of up to 10 laps | 30 of 2,364 | 1.1 s |
+
 ## As a library
 
 `tires.allocate` takes a [Request](src/request.stet), built in code or read from JSON, and returns a
 [Report](src/report.stet). It reads and writes nothing. [tires.stet](tires.stet) names its types and
 failures. To use it in another project, run `stet add DIR team/tires` there, with this folder as DIR.
+Fallbacks go in a run's `fallbacks`. In the report, an outing's `choice` says which was driven, and
+`fallbacks` has the table above as data.
 
 ```stet
 import io
@@ -110,33 +144,40 @@ terms of the request as it was entered and the report as it's returned.
 - Each hand-back has exactly its count, of the compounds that it takes, and no set goes back twice.
 - No set passes its lap limit or 100% wear, in the sessions or in any plan that has tires.
 - Every protected plan has a different, suitable set for each stint.
-- Every run is either driven on a suitable set or listed as dropped, and no required run is dropped.
+- Every run is either driven or listed as dropped, and no required run is dropped.
+- A run is driven once at most, on a set that suits the choice that the report names, and with that
+  choice's laps and wear.
+- A run that's driven on a fallback is listed under Fallbacks, with a reason for each earlier choice.
+  That those reasons are true is only tested.
 - A set's laps and wear start as it arrived, and grow by just what each of its runs adds.
 
 ### Also proved
 
 - A request is refused as invalid exactly when it repeats a name, names an unknown compound, has a
-  set that's past a limit or has laps and no wear, or has a plan with no stints.
-- The weekend that's searched and checked has the limits, counts, ranks and marks that were entered.
+  set that's past a limit or has laps and no wear, has a plan with no stints, or has a fallback whose
+  rank is better than that of the choice before it.
+- The weekend that's searched and checked has the limits, counts, choices, ranks and marks that were
+  entered.
 - The check accepts every allocation that obeys the rules.
 - The report shows all of the allocation that was checked, and nothing else.
 
 The proofs start at a `Request` and stop at a `Report`. They don't say that a call returns, or that
 its allocation is a good one. A search that dropped every optional run would meet them, and so would
-one that called every valid weekend impossible, or always gave up.
+one that passed over a choice that fits, called every valid weekend impossible, or always gave up.
 
 ### Only tested
 
 | What | How |
 |-|-|
-| An allocation is found whenever there is one, and follows the order above | Against a model that tries every allocation, on 2,000 fixed weekends and on generated ones. They have 2 to 5 compounds, and up to 8 sets and 9 runs |
-| A run is dropped only if it can't fit, or else the report says that the search gave up | Against that model, at the default limit, and at each from 0 to 99 until the search stops giving up |
-| The reason for a drop, or for an impossible weekend, is true | The same |
-| The same three hold at a real size | On 100 fixed weekends of 13 to 20 sets and 12 to 28 runs, and 100 with six runs and eight hand-backs, at the default limit. A plain search confirms that nothing which was refused would fit |
+| An allocation is found whenever there is one, and follows the order above | Against a model that tries every allocation, on 4,000 fixed weekends and on generated ones. They have 2 to 5 compounds, and up to 8 sets. Half have up to 9 runs, and half have up to 6 with up to two fallbacks each |
+| A run falls back, or is dropped, only if the choices that it missed can't fit, or else the report says that the search gave up | Against that model, at the default limit, and at each from 0 to 99 until the search stops giving up |
+| The reason for refusing a choice, or for an impossible weekend, is true | The same |
+| The same three hold at a real size | On 100 fixed weekends of 13 to 20 sets and 12 to 28 runs, 60 with up to 20 runs and two fallbacks on each, and 100 with six runs and eight hand-backs, at the default limit. A plain search confirms that nothing which was refused would fit |
 | Used sets and hand-backs don't make the search give up | On 500 fixed weekends of six runs, 12 to 24 sets and up to 16 hand-backs |
+| Nor do two fallbacks on every run of the grand prix example, with all of qualifying required | On 300 fixed draws of the fallbacks. The times above were measured by hand |
 | The most worn free sets are handed back | Against every other choice, on drawn weekends of up to 20 sets |
 | The packing's shortcuts lose no answer | Against a plain search, on 3,000 packings of three sets |
-| The JSON is read, and the report printed, faithfully | By examples, and by scripts that act out what the built program prints for a grand prix and for 300 runs. They need Python 3 |
+| The JSON is read, and the report printed, faithfully | By examples, and by scripts that act out what the built program prints for a grand prix and for 300 runs, with and without fallbacks. They need Python 3 |
 | Another project can use the library | By a script that adds it to a new one, and runs the program above |
 
 Larger weekends' reports are acted out, but nothing checks that they're the best, or that their
