@@ -74,6 +74,11 @@ pub fn Weekend.of(entered: Request) -> Weekend {
     // Like the runs, the hand-backs so far are those of the sessions that are done.
     invariant has_hand_backs_of(hand_backs, entered, at)
 
+    // A mistake in one run is a mistake in the request.
+    prove if entered.is_valid() {
+      every run in session.runs { run.is_valid(compounds) }
+    }
+
     check_unique("run of {session.name}", session.runs.map(run => run.name))
     runs += session.runs.map(run => run_of(compounds, run, at, session.name))
     hand_backs += session.hand_backs.map(due => hand_back_of(compounds, due, at))
