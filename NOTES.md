@@ -2,10 +2,7 @@
 
 ## Open questions about the spec
 
-- **When we look for a refusal's reason, may a required run go back to a choice that it was
-  refused?** Taken as no, just as a dropped run stays dropped. It only matters while that run waits
-  for a fallback of a worse rank, and it changes no grant. The alternative would blame the plan or
-  hand-back that cost the required run its earlier choice, where we say that it outranks.
+None.
 
 ## Rules that must always hold
 
@@ -22,6 +19,8 @@
 7. The reason that's given for refusing a choice is true, as things stood at its turn. If the search
    gave up on finding it, the report says only that the choice can't fit.
 8. A request without fallbacks gets exactly the answer that it got before there were any.
+9. A choice that names a set is never driven on another.
+10. A request that names no set gets exactly the answer that it got before one could be named.
 
 ## Other rules
 
@@ -37,6 +36,12 @@
 - The Fallbacks table has each choice that was tried, for a run that has fallbacks and missed its
   first. A dropped run is listed once, with its first choice's rank and reason.
 - A choice is driven whole, on one set.
+- A choice may name one of the team's sets, of its own compound. Any other is bad input, even in a
+  fallback that's never tried. A fallback doesn't inherit the name, and a stint can't have one.
+- Naming a set doesn't reserve it, or change the choice's turn or its other demands. Whatever could
+  use another set moves there, if that lets the choice fit.
+- If a named set couldn't do its choice even as it arrived, the reason names that set, whether or
+  not another could have done it.
 - There's one race, after every session and hand-back. A sprint is entered as a session with a
   required run.
 - The race plans are alternatives, so two may count on the same set. Within a plan, each stint has a
@@ -53,3 +58,4 @@
 - A refused choice's reason names the first protected plan that, together with those listed before
   it, is in its way. If it wouldn't fit even with no plans, the reason is the hand-backs, and failing
   that, the runs that outrank it.
+- While a reason is sought, a choice that was refused stays refused, even a required run's.
