@@ -170,3 +170,44 @@ test "a run whose every choice is refused is dropped once" with scenarios {
     """
   with_tool(() => { expect run_qualifying("11.999") == CommandResult { stdout } })
 }
+
+// Runs a weekend that has a soft set S1 and a hard set H1, one soft run, and a plan of one stint.
+// Each argument holds further fields.
+fn run_naming(of_run: Str = "", of_fallback: Str = "", of_stint: Str = "") -> CommandResult {
+  input = """
+    \{"compounds": [\{"name": "soft", "lap_limit": 20, "wear_per_lap": 4},
+                   \{"name": "hard", "lap_limit": 40, "wear_per_lap": 2}],
+     "sets": [\{"name": "S1", "compound": "soft"}, \{"name": "H1", "compound": "hard"}],
+     "sessions": [\{"name": "FP1", "runs": [
+       \{"name": "A", "rank": 1, "compound": "soft", "laps": 3{of_run},
+        "fallbacks": [\{"compound": "soft", "laps": 3{of_fallback}}]}
+     ]}],
+     "race_plans": [\{"name": "P", "protected": true, "stints": [
+       \{"compound": "soft", "laps": 3{of_stint}}
+     ]}]}
+    """
+  run_command("", input: input)
+}
+
+test "naming an unknown set, or one of another compound, exits with 2" with scenarios {
+  (set, mistake) = each(
+    ("S9", "isn't one of the team's"),
+    ("s1", "isn't one of the team's"),
+    ("H1", "is of another compound"),
+  )
+  field = ", \"set\": \"{set}\""
+  expected = failed(2, "run \"A\" of FP1 names set \"{set}\", which {mistake}")
+  with_tool(() => {
+    expect run_naming(of_run: field) == expected
+    expect run_naming(of_fallback: field) == expected
+  })
+}
+
+test "a run and its fallback may name a set, but a stint may not" with scenarios {
+  field = `, "set": "S1"`
+  with_tool(() => {
+    expect run_naming(of_run: field, of_fallback: field).exit_code == 0
+    expect run_naming(of_stint: field)
+      == failed(2, `"race_plans[0].stints[0]": line 9: the name at column 36 isn't allowed here`)
+  })
+}

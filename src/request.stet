@@ -52,6 +52,7 @@ pub data Run {
   rank: Rank,  // 1 matters most.
   required: Bool = false,
   compound: Name,
+  set: Name? = none,  // Any set of the compound, unless it's given.
   laps: Laps,
   new: Bool = false,
   max_start_wear: Wear = 100,
@@ -62,6 +63,7 @@ pub data Run {
 // What a run would settle for. It inherits none of the run's demands.
 pub data Fallback {
   compound: Name,
+  set: Name? = none,
   laps: Laps,
   new: Bool = false,
   max_start_wear: Wear = 100,

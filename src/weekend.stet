@@ -1,6 +1,7 @@
 // A request that has been checked, with its defaults filled in and its runs in one timeline.
 import ./request {
-  Ask, Laps, LapsDone, Percent, Rank, Request, SetCount, Wear, are_distinct, is_listed, position_of,
+  Ask, Laps, LapsDone, Name, Percent, Rank, Request, SetCount, Wear, are_distinct, is_listed,
+  position_of,
 }
 
 pub const worn_out: Percent = 100
@@ -19,7 +20,14 @@ pub data TireSet { name: Text, compound: Size, lap_limit: Laps, laps_done: LapsD
   where laps_done <= lap_limit
 
 // What a run or a stint asks of a set, and the laps and wear that it adds.
-pub data Need { compound: Size, max_start_wear: Wear, laps: Laps, wear: AddedWear }
+pub data Need {
+  compound: Size,
+  set: Size? = none,  // The only set that will do, if a run's choice names one.
+  max_start_wear: Wear,
+  laps: Laps,
+  wear: AddedWear,
+}
+
 pub type AddedWear = Percent where 0 < it <= 10_000_000
 
 pub data Run { name: Text, session: Size, is_required: Bool, choices: List<Choice> }
@@ -39,6 +47,8 @@ pub type Invalid =
   | laps_without_wear(set: Text)
   | no_stints(plan: Text)
   | rank_improves(session: Text, run: Text, fallback: Size)
+  | unknown_set(session: Text, run: Text, set: Text)
+  | set_of_other_compound(session: Text, run: Text, set: Text)
 
 pub Invalid is Shown {
   fn text(self) -> Text {
@@ -49,6 +59,10 @@ pub Invalid is Shown {
       :laps_without_wear(set) => "set \"{set}\" has done laps, so its wear can't be 0"
       :no_stints(plan) => "race plan \"{plan}\" has no stints"
       :rank_improves(session, run, fallback) => "fallback {fallback} of run \"{run}\" of {session} has a better rank than the choice before it"
+      :unknown_set(session, run, set) =>
+        "run \"{run}\" of {session} names set \"{set}\", which isn't one of the team's"
+      :set_of_other_compound(session, run, set) =>
+        "run \"{run}\" of {session} names set \"{set}\", which is of another compound"
     }
   }
 }
@@ -80,7 +94,7 @@ pub fn Weekend.of(entered: Request) -> Weekend {
     }
 
     check_unique("run of {session.name}", session.runs.map(run => run.name))
-    runs += session.runs.map(run => run_of(compounds, run, at, session.name))
+    runs += session.runs.map(run => run_of(compounds, entered.sets, run, at, session.name))
     hand_backs += session.hand_backs.map(due => hand_back_of(compounds, due, at))
   }
 
@@ -94,7 +108,7 @@ pub fn Weekend.of(entered: Request) -> Weekend {
   }
 }
 
-fn check_unique(kind: Str, names: [request.Name]) {
+fn check_unique(kind: Str, names: [Name]) {
   claim succeeds == are_distinct(names)
 
   var seen = Set<Text>()
@@ -137,8 +151,17 @@ fn need_of(compounds: [request.Compound], stint: request.Stint) -> Need {
   }
 }
 
+// Finds the set that one of a run's choices names, if it names any.
+fn find_set(sets: [request.TireSet], named: Name?, compound: Str, session: Str, run: Str) -> Size? {
+  name = try named
+  at = sets.find_where(set => set.name == name) else fail Invalid.unknown_set(session, run, name)
+  if sets[at].compound != compound { fail Invalid.set_of_other_compound(session, run, name) }
+  at
+}
+
 fn run_of(
   compounds: [request.Compound],
+  sets: [request.TireSet],
   run: request.Run,
   session: Size,
   session_name: Str,
@@ -154,14 +177,19 @@ fn run_of(
     wear_per_lap: run.wear_per_lap,
   }
 
-  var choices: List<Choice> = [Choice { rank: run.rank, need: need_of(compounds, stint) }]
+  var first = need_of(compounds, stint)
+  first.set = find_set(sets, run.set, run.compound, session_name, run.name)
+
+  var choices: List<Choice> = [Choice { rank: run.rank, need: first }]
   for at, fallback in run.fallbacks {
     invariant choices.size == at + 1
     invariant every done, choice in choices { choice.is_as_entered(compounds, run, done) }
 
     rank = fallback.rank else choices[at].rank
     if rank < choices[at].rank { fail Invalid.rank_improves(session_name, run.name, at + 1) }
-    choices.push(Choice { rank, need: need_of(compounds, stint_of(fallback)) })
+    var need = need_of(compounds, stint_of(fallback))
+    need.set = find_set(sets, fallback.set, fallback.compound, session_name, run.name)
+    choices.push(Choice { rank, need })
   }
 
   Run { name: run.name, session, is_required: run.required, choices }

@@ -125,3 +125,18 @@ test "a fallback inherits only its rank, and that from the choice before it" {
 test "an empty list of fallbacks means none" {
   expect with_fallbacks("") == Weekend.of(Request.from_json(sample))
 }
+
+test "each choice has the set that it names, and a fallback doesn't inherit one" {
+  fields = """
+    "new": true, "set": "S1",
+    "fallbacks": [\{"compound": "soft", "laps": 2}, \{"compound": "hard", "laps": 2, "set": "H1"}]
+    """
+  choices = sample_with(`"new": true`, fields).runs[0].choices
+  expect choices.map(choice => choice.need.set) == [0, none, 1]
+}
+
+test "a named set has to be of the choice's own compound, and not just of its run's" {
+  expect with_fallbacks(
+    `{"compound": "hard", "laps": 2, "set": "S1"}`
+  ) fails Invalid.set_of_other_compound("FP1", "push", "S1")
+}
