@@ -17,6 +17,7 @@ internal fn Condition.after(self, need: Need) -> Condition {
 pub fn can_do(set: TireSet, condition: Condition, need: Need) -> Bool {
   end = condition.after(need)
   set.compound == need.compound
+    and (need.set is none or need.set == set.id)
     and condition.wear <= need.max_start_wear
     and end.laps <= set.lap_limit
     and end.wear <= worn_out

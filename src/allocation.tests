@@ -100,3 +100,11 @@ test "a run is held to the choice that it's given, and wears its set by that" {
   expect not accepts(assignment, weekend)
   expect accepts(sound, weekend)
 }
+
+test "a run that names a set can't be on another" {
+  var weekend = sample()
+  weekend.runs[2].choices[0].need.set = 1
+  expect accepts(sound, weekend)
+  weekend.runs[2].choices[0].need.set = 2
+  expect not accepts(sound, weekend)
+}

@@ -46,9 +46,8 @@ type Share = List<Size>
 // says how many sets may go by when, and the packing decides which.
 type Offer = List<Size>
 
-// One compound's sets, with their positions in the weekend.
+// One compound's sets.
 type Stock {
-  ids: List<Size>,
   sets: List<TireSet>,
   // Most questions leave most compounds as they were, so each packing is remembered, by its jobs
   // and then by its due times.
@@ -64,11 +63,8 @@ pub type Fitter {
 }
 
 pub fn Fitter.new(take weekend: Weekend, max_dead_ends: Size) -> Fitter {
-  var stocks = List.filled(weekend.compounds.size, Stock { ids: [], sets: [] })
-  for id, set in weekend.sets {
-    stocks[set.compound].ids.push(id)
-    stocks[set.compound].sets.push(set)
-  }
+  var stocks = List.filled(weekend.compounds.size, Stock { sets: [] })
+  for set in weekend.sets { stocks[set.compound].sets.push(set) }
 
   end_times: List<Size> =
     List.filled_by(weekend.sessions.size, at => weekend.runs.count(run => run.session <= at))
@@ -215,7 +211,7 @@ fn Fitter.fit_found(
   for compound, share in shares {
     loads = @pack(edit question, compound, share) else panic("the search ended on shares that pack")
     for at, load in loads {
-      set = @stocks[compound].ids[at]
+      set = @stocks[compound].sets[at].id
       for job in load {
         match job {
           :run(time, _) =>

@@ -82,6 +82,7 @@ test "a choice is only passed over for one that's no harder in any way" {
     choice: 1,
     need: each(
       Need { ..easier.need, compound: 1 },
+      Need { ..easier.need, set: 0 },
       Need { ..easier.need, max_start_wear: 19 },
       Need { ..easier.need, laps: 6 },
       Need { ..easier.need, wear: 21 },
@@ -89,4 +90,13 @@ test "a choice is only passed over for one that's no harder in any way" {
   }
 
   expect least_demanding([first, mixed]) == [first, mixed]
+}
+
+test "a choice that names a set is passed over for one that takes any, but not for another set" {
+  need = Need { compound: 0, set: 0, max_start_wear: 20, laps: 5, wear: 20 }
+  named = Wish { choice: 0, need }
+  unnamed = Wish { choice: 1, need: Need { ..need, set: none } }
+  other = Wish { choice: 1, need: Need { ..need, set: 1 } }
+  expect least_demanding([named, unnamed]) == [unnamed]
+  expect least_demanding([named, other]) == [named, other]
 }

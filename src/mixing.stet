@@ -78,6 +78,7 @@ fn least_demanding(wishes: [Wish]) -> List<Wish> {
 
 fn asks_no_more(need: Need, other: Need) -> Bool {
   need.compound == other.compound
+    and (need.set is none or need.set == other.set)
     and need.laps <= other.laps
     and need.wear <= other.wear
     and need.max_start_wear >= other.max_start_wear

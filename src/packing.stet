@@ -34,6 +34,7 @@ pub fn pack(sets: [TireSet], jobs: [Job], due_times: [Size], edit budget: Budget
     due_times,
     runs_by_laps: largest_runs_first(hardest_first, need => need.laps),
     runs_by_wear: largest_runs_first(hardest_first, need => need.wear.units),
+    is_named: sets.map(set => jobs.any(job => job is :run(_, need) and need.set == set.id)),
     loads: List.filled(sets.size, []),
     is_placed: List.filled(jobs.size, false),
     is_open: List.filled(jobs.size, List.filled(sets.size, true)),
@@ -108,6 +109,7 @@ type Search {
   due_times: [Size],
   runs_by_laps: List<SizedRun>,
   runs_by_wear: List<SizedRun>,
+  is_named: List<Bool>,  // By set, whether some run will take no other.
   loads: List<Load>,
   is_placed: List<Bool>,
   is_open: List<List<Bool>>,  // By job and then by set, whether the job may still go there.
@@ -250,6 +252,8 @@ fn Search.sets_are_alike(self, a: Size, b: Size) -> Bool {
   @loads[a] == @loads[b]
     and @sets[a].lap_limit == @sets[b].lap_limit
     and Condition.on_arrival(@sets[a]) == Condition.on_arrival(@sets[b])
+    and not @is_named[a]
+    and not @is_named[b]
 }
 
 fn Search.close(edit self, job: Size, set: Size) {

@@ -3,6 +3,7 @@ import ./request { Laps, Wear }
 
 fn new_sets(count: Size) -> List<TireSet> {
   List.filled_by(count, at => TireSet {
+    id: at,
     name: "S{at}",
     compound: 0,
     lap_limit: 20,
@@ -120,6 +121,25 @@ test "the shortcuts never change the answer on tight packings" {
     due_times = List.filled_by(rng.between(0, 2), _ => Size(rng.between(2, run_count)))
 
     if compare_with_plain(sets, jobs, due_times.sorted()) { packed += 1 }
+  }
+
+  expect 500 <= packed <= 1500
+}
+
+test "nor do they when some runs name their sets" {
+  set_time_limit(120s)
+  var rng = random.new(3), packed = 0
+  for _ in 0..2000 {
+    var jobs = List.filled_by(rng.between(4, 8), time => {
+      var wanted = random_need(edit rng)
+      if rng.chance(0.3) { wanted.set = rng.below(3) }
+      Job.run(time, wanted)
+    })
+
+    due_times = List.filled_by(rng.between(0, 2), _ => Size(rng.between(2, jobs.size)))
+    for at in 0..rng.between(0, 3) { jobs.push(:stint(rng.below(2), at, random_need(edit rng))) }
+
+    if compare_with_plain(new_sets(3), jobs, due_times.sorted()) { packed += 1 }
   }
 
   expect 500 <= packed <= 1500

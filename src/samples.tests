@@ -1,11 +1,11 @@
 // Short ways to write requests in tests.
 import ./allocation { Drive }
 import ./request {
-  Compound, Fallback, HandBack, Laps, RacePlan, Rank, Request, Run, Session, SetCount, Stint,
+  Compound, Fallback, HandBack, Laps, Name, RacePlan, Rank, Request, Run, Session, SetCount, Stint,
   TireSet,
 }
 
-// Each set's name starts with S for soft or H for hard.
+// Each set's name starts with S for soft, H for hard, or U for a soft one that has done 5 laps.
 pub fn sample_request(
   sets: Str,
   take sessions: List<Session>,
@@ -16,8 +16,11 @@ pub fn sample_request(
       Compound { name: "soft", lap_limit: 20, wear_per_lap: 4 },
       Compound { name: "hard", lap_limit: 40, wear_per_lap: 2 },
     ],
-    sets: sets.words()
-      .map(name => TireSet { name, compound: if name.starts_with("S") { "soft" } else { "hard" } }),
+    sets: sets.words().map(name => TireSet {
+      name,
+      compound: if name.starts_with("H") { "hard" } else { "soft" },
+      laps_done: if name.starts_with("U") { 5 } else { 0 },
+    }),
     sessions,
     race_plans,
   }
@@ -37,8 +40,9 @@ pub fn soft_run(
   laps: Laps,
   new: Bool = false,
   required: Bool = false,
+  take set: Name? = none,
 ) -> Run {
-  Run { name, rank, required, compound: "soft", laps, new }
+  Run { name, rank, required, compound: "soft", set, laps, new }
 }
 
 pub fn fallback(compound: Str, laps: Laps, rank: Rank? = none) -> Fallback {

@@ -16,8 +16,14 @@ pub data Weekend {
   plans: List<RacePlan>,
 }
 
-pub data TireSet { name: Text, compound: Size, lap_limit: Laps, laps_done: LapsDone, wear: Wear }
-  where laps_done <= lap_limit
+pub data TireSet {
+  id: Size,  // Its position among the weekend's sets.
+  name: Text,
+  compound: Size,
+  lap_limit: Laps,
+  laps_done: LapsDone,
+  wear: Wear,
+} where laps_done <= lap_limit
 
 // What a run or a stint asks of a set, and the laps and wear that it adds.
 pub data Need {
@@ -100,7 +106,7 @@ pub fn Weekend.of(entered: Request) -> Weekend {
 
   Weekend {
     compounds: compounds.map(compound => compound.name),
-    sets: entered.sets.map(set => set_of(compounds, set)),
+    sets: List.filled_by(entered.sets.size, id => set_of(compounds, entered.sets[id], id)),
     sessions: entered.sessions.map(session => session.name),
     runs,
     hand_backs,
@@ -124,7 +130,7 @@ fn find_compound(compounds: [request.Compound], name: Str) -> Size {
   compounds.find_where(compound => compound.name == name) else fail Invalid.unknown_compound(name)
 }
 
-fn set_of(compounds: [request.Compound], set: request.TireSet) -> TireSet {
+fn set_of(compounds: [request.Compound], set: request.TireSet, id: Size) -> TireSet {
   claim succeeds == set.is_valid(compounds)
   claim if succeeds { result.is_as_entered(compounds, set) }
 
@@ -134,7 +140,7 @@ fn set_of(compounds: [request.Compound], set: request.TireSet) -> TireSet {
   if set.laps_done > lap_limit or wear > worn_out { fail Invalid.already_over_limit(set.name) }
   if set.laps_done > 0 and wear == 0 { fail Invalid.laps_without_wear(set.name) }
 
-  TireSet { name: set.name, compound, lap_limit, laps_done: set.laps_done, wear }
+  TireSet { id, name: set.name, compound, lap_limit, laps_done: set.laps_done, wear }
 }
 
 fn need_of(compounds: [request.Compound], stint: request.Stint) -> Need {

@@ -31,8 +31,8 @@ test "defaults come from the compound, and what's given overrides them" {
   expect Weekend.of(Request.from_json(sample)) == Weekend {
     compounds: ["soft", "hard"],
     sets: [
-      TireSet { name: "S1", compound: 0, lap_limit: 20, laps_done: 3, wear: 12 },
-      TireSet { name: "H1", compound: 1, lap_limit: 30, laps_done: 2, wear: 9 },
+      TireSet { id: 0, name: "S1", compound: 0, lap_limit: 20, laps_done: 3, wear: 12 },
+      TireSet { id: 1, name: "H1", compound: 1, lap_limit: 30, laps_done: 2, wear: 9 },
     ],
     sessions: ["FP1", "FP2"],
     runs: [
