@@ -211,3 +211,65 @@ test "a run and its fallback may name a set, but a stint may not" with scenarios
       == failed(2, `"race_plans[0].stints[0]": line 9: the name at column 36 isn't allowed here`)
   })
 }
+
+// Run A asks for a new set and names U1, which arrives used. It has these further fields.
+fn run_on_used_set(fields: Str) -> CommandResult {
+  input = """
+    \{"compounds": [\{"name": "soft", "lap_limit": 20, "wear_per_lap": 4}],
+     "sets": [\{"name": "S1", "compound": "soft"}, \{"name": "U1", "compound": "soft", "laps_done": 5}],
+     "sessions": [\{"name": "FP1", "runs": [
+       \{"name": "A", "rank": 1, "compound": "soft", "laps": 3, "new": true, "set": "U1"{fields}}
+     ]}]}
+    """
+  run_command("", input: input)
+}
+
+test "a run whose named set can't do it is dropped, or else is impossible" with scenarios {
+  reason = `set "U1" couldn't do it, even with nothing else to run`
+  stdout = """
+    Sets
+    Set  Compound  When  What   Laps     Wear
+    S1   soft      race  spare  0 of 20  0%
+    U1   soft      race  spare  5 of 20  20%
+
+    Hand-backs: none
+
+    Race plans: none
+
+    Dropped runs
+    Session  Run  Rank  Why
+    FP1      A    1     {reason}
+
+    """
+  with_tool(() => {
+    expect run_on_used_set("") == CommandResult { stdout }
+    expect run_on_used_set(`, "required": true`)
+      == failed(1, "required run \"A\" of FP1 can't go ahead: {reason}")
+  })
+}
+
+test "a run may fall back on the set that couldn't do its first choice" with scenarios {
+  stdout = """
+    Sets
+    Set  Compound  When  What            Laps          Wear
+    S1   soft      race  spare           0 of 20       0%
+    U1   soft      FP1   A (fallback 1)  5 -> 8 of 20  20% -> 32%
+                   race  spare           8 of 20       32%
+
+    Hand-backs: none
+
+    Race plans: none
+
+    Fallbacks
+    Session  Run  Choice      Rank  Result
+    FP1      A    first       1     set "U1" couldn't do it, even with nothing else to run
+    FP1      A    fallback 1  1     driven on U1
+
+    Dropped runs: none
+
+    """
+  with_tool(() => {
+    expect run_on_used_set(`, "fallbacks": [{"compound": "soft", "laps": 3, "set": "U1"}]`)
+      == CommandResult { stdout }
+  })
+}

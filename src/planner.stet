@@ -9,6 +9,7 @@ import ./weekend { Need, Run, Weekend }
 // Why one of a run's choices got no tires.
 pub type Refusal =
   | no_suitable_set
+  | named_set_unsuitable(set: Text)
   | would_break_plan(plan: Text)
   | would_break_hand_back
   | outranked
@@ -19,6 +20,7 @@ pub Refusal is Shown {
   fn text(self) -> Text {
     match self {
       :no_suitable_set => "no set could do it, even with nothing else to run"
+      :named_set_unsuitable(set) => "set \"{set}\" couldn't do it, even with nothing else to run"
       :would_break_plan(plan) => "it would leave race plan \"{plan}\" without suitable tires"
       :would_break_hand_back => "it would leave too few sets to hand back"
       :outranked => "the sets that could do it go to runs that outrank it"
@@ -218,7 +220,8 @@ fn Planner.is_in_fit(self, turn: Turn) -> Bool { @fit.drives[turn.run]?.choice =
 // gave up doesn't show.
 fn Planner.explain_refusal(edit self, run: Size, wish: Wish) -> Refusal {
   if not @weekend.sets.any(set => can_do(set, Condition.on_arrival(set), wish.need)) {
-    return :no_suitable_set
+    named = wish.need.set else return :no_suitable_set
+    return :named_set_unsuitable(@weekend.sets[named].name)
   }
 
   var demands = @granted.with_run(run, wish), is_ruled_out = true

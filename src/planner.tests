@@ -270,3 +270,8 @@ test "a choice that a required run was refused stays refused while we look for a
   expect outcome_of(sample_request("S1 H1", [session("FP1", [a, b])], plans)).refusals
     == [[:would_break_plan("P")], [:outranked]]
 }
+
+test "a named set that can't do its run is blamed, whether or not another could" {
+  run = soft_run("A", 1, each(16, 21), set: "U1")
+  expect practice("S1 U1", [run]).refusals == [[:named_set_unsuitable("U1")]]
+}
