@@ -33,7 +33,7 @@ pub fn arrivals(entered: Request) -> List<Tire> {
   })
 }
 
-pub data Choice { rank: Int, wanted: Stint }
+pub data Choice { rank: Int, wanted: Stint, set: Text? }
 
 pub fn choices_of(run: Run) -> List<Choice> {
   first = Stint {
@@ -44,7 +44,7 @@ pub fn choices_of(run: Run) -> List<Choice> {
     wear_per_lap: run.wear_per_lap,
   }
 
-  var choices: List<Choice> = [Choice { rank: run.rank, wanted: first }]
+  var choices: List<Choice> = [Choice { rank: run.rank, wanted: first, set: run.set }]
   var rank: Int = run.rank
   for fallback in run.fallbacks {
     if fallback.rank is some(own) { rank = own }
@@ -56,22 +56,30 @@ pub fn choices_of(run: Run) -> List<Choice> {
       wear_per_lap: fallback.wear_per_lap,
     }
 
-    choices.push(Choice { rank, wanted })
+    choices.push(Choice { rank, wanted, set: fallback.set })
   }
 
   choices
 }
 
 // A choice of the run that's at `at` among all of the weekend's.
-pub data Bid { at: Size, session: Size, run: Run, choice: Size, rank: Int, wanted: Stint }
+pub data Bid {
+  at: Size,
+  session: Size,
+  run: Run,
+  choice: Size,
+  rank: Int,
+  wanted: Stint,
+  set: Text?,
+}
 
 // Lists every choice in the order of their turns.
 pub fn bids_of(entered: Request) -> List<Bid> {
   var bids = List<Bid>(), at: Size = 0
   for session, held in entered.sessions {
     for run in held.runs {
-      for choice, Choice { rank, wanted } in choices_of(run) {
-        bids.push(Bid { at, session, run, choice, rank, wanted })
+      for choice, Choice { rank, wanted, set } in choices_of(run) {
+        bids.push(Bid { at, session, run, choice, rank, wanted, set })
       }
 
       at += 1
@@ -95,8 +103,9 @@ pub fn reasons_given(shown: Report, session: Str, run: Str) -> List<Refusal> {
   shown.dropped.filter(each => each.session == session and each.run == run).map(each => each.reason)
 }
 
-// Returns the set after the laps, or none if it doesn't suit them.
-pub fn drive(entered: Request, tire: Tire, wanted: Stint) -> Tire? {
+// Returns the set after the laps, or none if it doesn't suit them, or isn't the one named.
+pub fn drive(entered: Request, tire: Tire, wanted: Stint, named: Text? = none) -> Tire? {
+  if named is some(name) and name != tire.name { return none }
   rate = wanted.wear_per_lap else compound_of(entered, wanted.compound).wear_per_lap
   driven = Tire { ..tire, laps: tire.laps + wanted.laps, wear: tire.wear + rate * wanted.laps }
   if tire.compound != wanted.compound { return none }
@@ -186,8 +195,9 @@ fn Acting.drive_choice(edit self, session: Session, run: Run, choice: Size) -> T
     set => set.outings.any(outing => outing.session == session.name and outing.run == run.name)
   ) else panic("{run.name} is neither driven nor dropped")
   tire = @held.swap_remove(set.name) else panic("{set.name} runs after it was handed back")
-  driven = drive(@entered, tire, choices_of(run)[choice].wanted)
-    else panic("{set.name} doesn't suit {run.name}")
+  asked = choices_of(run)[choice]
+  driven =
+    drive(@entered, tire, asked.wanted, asked.set) else panic("{set.name} doesn't suit {run.name}")
   @held[set.name] = driven
 
   edit history = @history(set.name)

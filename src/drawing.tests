@@ -84,6 +84,26 @@ pub fn with_fallbacks(
   entered
 }
 
+// Has about this share of the choices name a set of their compound.
+pub fn with_named_sets(take entered: Request, share: F64, seed: u64) -> Request {
+  var rng = random.new(seed +% 0x5e75)
+  for edit session in entered.sessions {
+    for edit run in session.runs {
+      run.set = named_set(entered.sets, run.compound, share, edit rng)
+      for edit each in run.fallbacks {
+        each.set = named_set(entered.sets, each.compound, share, edit rng)
+      }
+    }
+  }
+
+  entered
+}
+
+fn named_set(sets: [TireSet], compound: Str, share: F64, edit rng: random.Rng) -> Name? {
+  if not rng.chance(share) { return none }
+  rng.choice(sets.filter(set => set.compound == compound))?.name
+}
+
 fn all_compounds(shape: Shape) -> List<Compound> {
   [("soft", 8, 10), ("hard", 10, 5), ("medium", 9, 8), ("intermediate", 7, 15), ("wet", 6, 12)].map(
     ((name, lap_limit, rate)) => Compound {

@@ -2,19 +2,23 @@
 // whether some runs and plans all fit, so it asks that of each thing that a report didn't grant.
 // Like the model, it reads the request as it was entered, and calls none of the library's code.
 import ./acting { Bid, act_out, arrivals, bids_of, choices_of, reasons_given, takes }
-import ./drawing { light_request, random_request, with_fallbacks }
+import ./drawing { light_request, random_request, with_fallbacks, with_named_sets }
 import ./planner { Impossible, Refusal }
 import ./report { Report }
 import ./request { Percent, Request, Stint }
 import /tires
 
 // A run or a stint. Wear is in thousandths of a percent, and the race is the last session.
-data Ask { compound: Text, session: Int, laps: Int, wear: Int, max_start_wear: Int }
+data Ask { compound: Text, set: Int?, session: Int, laps: Int, wear: Int, max_start_wear: Int }
 
-// A set's laps left, its wear, and the last session that needs it.
-type Tread = (Int, Int, Int)
+// A set's laps left, its wear, the last session that needs it, and its place in the request. The
+// place is `unnamed` if no run asks for it, so that sets which are alike are tried once.
+type Tread = (Int, Int, Int, Int)
+
+const unnamed = -1
 
 fn suits(tread: Tread, ask: Ask) -> Bool {
+  if ask.set is some(named) and named != tread.3 { return false }
   ask.laps <= tread.0 and tread.1 <= ask.max_start_wear and tread.1 + ask.wear <= 100_000
 }
 
@@ -26,7 +30,7 @@ fn ways_to_run(treads: [Tread], run: Ask) -> List<List<Tread>> {
   for at, tread in treads {
     if not suits(tread, run) { continue }
     var after = copy treads
-    after[at] = (tread.0 - run.laps, tread.1 + run.wear, run.session)
+    after[at] = (tread.0 - run.laps, tread.1 + run.wear, run.session, tread.3)
     ways.push(after.sorted())
   }
 
@@ -39,7 +43,7 @@ fn ways_to_race(treads: [Tread], stints: [Ask]) -> List<List<Tread>> {
   for at, tread in treads {
     if not suits(tread, stint) { continue }
     for rest in ways_to_race(treads[..at] + treads[at + 1..], stints[1..]) {
-      ways.push((rest + [(tread.0, tread.1, stint.session)]).sorted())
+      ways.push((rest + [(tread.0, tread.1, stint.session, tread.3)]).sorted())
     }
   }
 
@@ -115,9 +119,10 @@ fn Judge.fits(edit self, wishes: Wishes) -> Bool {
 
   var ways: List<List<Released>> = [[]]
   for name in @entered.compounds.map(compound => compound.name) {
+    runs = wishes.runs.flat_map(asks => asks).filter(run => run.compound == name)
     chore = Chore {
-      treads: @treads(name),
-      runs: wishes.runs.flat_map(asks => asks).filter(run => run.compound == name),
+      treads: @treads(name, runs),
+      runs,
       plans: wishes.plans.map(plan => (plan else []).filter(stint => stint.compound == name)),
     }
 
@@ -128,17 +133,23 @@ fn Judge.fits(edit self, wishes: Wishes) -> Bool {
   ways.any(way => not wishes.has_hand_backs or can_hand_back(@entered, way))
 }
 
-fn Judge.treads(self, compound: Str) -> List<Tread> {
-  arrivals(@entered)
-    .filter(tire => tire.compound == compound)
-    .map(tire => (tire.lap_limit - tire.laps, tire.wear.units, 0))
+fn Judge.treads(self, compound: Str, runs: [Ask]) -> List<Tread> {
+  var treads = List<Tread>()
+  for at, tire in arrivals(@entered) {
+    if tire.compound != compound { continue }
+    place = if runs.any(run => run.set == at) { at } else { unnamed }
+    treads.push((tire.lap_limit - tire.laps, tire.wear.units, 0, place))
+  }
+
+  treads
 }
 
-fn Judge.ask(self, wanted: Stint, session: Int) -> Ask {
+fn Judge.ask(self, wanted: Stint, session: Int, named: Text? = none) -> Ask {
   compound = @entered.compounds.first_where(each => each.name == wanted.compound)
   rate = wanted.wear_per_lap else compound?.wear_per_lap else panic("it's listed")
   Ask {
     compound: wanted.compound,
+    set: @entered.sets.find_where(set => set.name == named),
     session,
     laps: wanted.laps,
     wear: rate.units * wanted.laps,
@@ -156,7 +167,7 @@ fn Judge.grant_plan(edit self, plan: Size) -> Bool {
 
 // Grants the choice, or else says why it can't fit, as NOTES.md has it.
 fn Judge.grant_choice(edit self, bid: Bid) -> Refusal? {
-  ask = @ask(bid.wanted, bid.session)
+  ask = @ask(bid.wanted, bid.session, bid.set)
   var wishes = copy @granted
   wishes.runs[bid.at] = [ask]
   if @fits(wishes) {
@@ -164,7 +175,10 @@ fn Judge.grant_choice(edit self, bid: Bid) -> Refusal? {
     return none
   }
 
-  if not @treads(ask.compound).any(tread => suits(tread, ask)) { return :no_suitable_set }
+  if not @treads(ask.compound, [ask]).any(tread => suits(tread, ask)) {
+    return if bid.set is some(name) { :named_set_unsuitable(name) } else { :no_suitable_set }
+  }
+
   wishes.plans = List.filled(wishes.plans.size, none)
   if not @fits(Wishes { ..wishes, has_hand_backs: false }) { return :outranked }
   if not @fits(wishes) { return :would_break_hand_back }
@@ -185,7 +199,8 @@ fn Judge.admit(edit self) {
 
   for bid in bids_of(@entered).filter(bid => bid.run.required and bid.choice == 0) {
     first_reason = @grant_choice(bid)
-    @granted.runs[bid.at] = choices_of(bid.run).map(each => @ask(each.wanted, bid.session))
+    @granted.runs[bid.at] =
+      choices_of(bid.run).map(each => @ask(each.wanted, bid.session, each.set))
     if first_reason is some(reason) and not @fits(@granted) {
       fail Impossible.required_run(@entered.sessions[bid.session].name, bid.run.name, reason)
     }
@@ -292,4 +307,17 @@ test "so does a weekend of a real size with two fallbacks on every run" {
   })
 
   expect 30 <= is_possible.count(each => each) <= 54
+}
+
+test "so does one whose choices name sets, with or without fallbacks" {
+  set_time_limit(120s)
+  most_fallbacks = each(0, 2)
+  is_possible = List.filled_by(60, seed => {
+    var entered = random_request(:real, u64(seed))
+    for edit session in entered.sessions { session.runs.truncate(5) }
+    entered = with_fallbacks(entered, :real, (0, most_fallbacks), 0.0, u64(seed))
+    check_answer(with_named_sets(entered, 0.4, u64(seed)))
+  })
+
+  expect 20 <= is_possible.count(each => each) <= 54
 }

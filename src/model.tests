@@ -3,7 +3,7 @@
 import ./acting {
   Bid, Ending, Start, Tire, act_out, arrivals, bids_of, choices_of, drive, reasons_given, takes,
 }
-import ./drawing { SmallShape, random_request, with_fallbacks }
+import ./drawing { SmallShape, random_request, with_fallbacks, with_named_sets }
 import ./planner { Impossible, Refusal }
 import ./report { Report }
 import ./request { HandBack, Percent, Request, Run, Stint }
@@ -16,7 +16,7 @@ fn ways_on_from_run(entered: Request, way: Way, run: Run) -> List<Way> {
   var ways: List<Way> = [Way { tires: way.tires, starts: way.starts + [none] }]
   for choice, each in choices_of(run) {
     for at, tire in way.tires {
-      driven = drive(entered, tire, each.wanted) else continue
+      driven = drive(entered, tire, each.wanted, each.set) else continue
       var next = Way {
         tires: way.tires,
         starts: way.starts + [some(Start { choice, wear: tire.wear })],
@@ -134,8 +134,8 @@ fn Model.plan_in_the_way(self, runs: Owed) -> Text? {
 fn Model.refusal(self, owed: Owed, bid: Bid) -> Refusal? {
   var runs = owed
   runs[bid.at] = [bid.choice]
-  if arrivals(@entered).all(tire => drive(@entered, tire, bid.wanted) is none) {
-    return :no_suitable_set
+  if arrivals(@entered).all(tire => drive(@entered, tire, bid.wanted, bid.set) is none) {
+    return if bid.set is some(name) { :named_set_unsuitable(name) } else { :no_suitable_set }
   }
 
   if not @endings_without_hand_backs.any(ending => ending.serves(runs, [])) { return :outranked }
@@ -277,6 +277,22 @@ test "so does one with fallbacks" (shape: SmallShape, seed: u64) {
   _ = compare_with_model(request_with_fallbacks(shape, seed))
 }
 
+// Half of these have fallbacks too.
+fn request_with_named_sets(shape: SmallShape, seed: u64) -> Request {
+  entered = if seed % 2 == 0 {
+    random_request(shape, seed)
+  } else {
+    request_with_fallbacks(shape, seed)
+  }
+
+  with_named_sets(entered, 0.4, seed)
+}
+
+test "so does one that names sets" (shape: SmallShape, seed: u64) {
+  set_time_limit(120s)
+  _ = compare_with_model(request_with_named_sets(shape, seed))
+}
+
 fn compare_fixed_sample(request_of: fn(u64) -> Request) {
   results = List.filled_by(1000, seed => compare_with_model(request_of(u64(seed))))
   expect 300 <= results.count(each => each.has(:best)) <= 900
@@ -298,4 +314,10 @@ test "a fixed sample of each shape, with fallbacks, agrees with the model" {
   set_time_limit(5m)
   shape: SmallShape = each(:crowded, :varied)
   compare_fixed_sample(seed => request_with_fallbacks(shape, seed))
+}
+
+test "a fixed sample of each shape, with named sets, agrees with the model" {
+  set_time_limit(5m)
+  shape: SmallShape = each(:crowded, :varied)
+  compare_fixed_sample(seed => request_with_named_sets(shape, seed))
 }
