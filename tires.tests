@@ -1,5 +1,5 @@
 import ./src/acting { act_out }
-import ./src/drawing { light_request, random_request, with_fallbacks }
+import ./src/drawing { light_request, random_request, with_fallbacks, with_named_sets }
 import ./src/samples { fallback, falling_back, race_plan, sample_request, session, soft_run, stint }
 
 test "the report has each set's weekend, the hand-backs, the plans and the dropped runs" {
@@ -169,6 +169,25 @@ test "nor on a grand prix with two fallbacks on every run, and all of qualifying
     seed => check_is_decided(with_fallbacks(entered, :real, (2, 2), 0.0, u64(seed))),
   )
   expect is_possible.count(each => each) >= 250
+}
+
+test "nor on a grand prix whose choices name sets, with or without fallbacks" {
+  set_time_limit(120s)
+  (share, most_fallbacks) = (each(0.2, 0.7), each(0, 2))
+  entered = Request.from_json(grand_prix)
+  for seed in 0..100 {
+    drawn = with_fallbacks(entered, :real, (0, most_fallbacks), 0.0, u64(seed))
+    expect check_is_decided(with_named_sets(drawn, share, u64(seed)))
+  }
+}
+
+test "nor when each of eight sets is named, and nine runs before that want a new one" {
+  pushes = List.filled_by(9, at => soft_run("push {at}", 2, 3, new: true))
+  named = List.filled_by(8, at => soft_run("run {at}", 1, 2, set: "S{at + 1}"))
+  entered = sample_request("S1 S2 S3 S4 S5 S6 S7 S8", [session("FP1", pushes + named)])
+  expect check_is_decided(entered)
+  expect allocate(entered).dropped
+    == [DroppedRun { session: "FP1", run: "push 8", rank: 2, reason: :outranked }]
 }
 
 // Allocates a weekend that has one session, and no hand-backs or plans.

@@ -34,7 +34,6 @@ pub fn pack(sets: [TireSet], jobs: [Job], due_times: [Size], edit budget: Budget
     due_times,
     runs_by_laps: largest_runs_first(hardest_first, need => need.laps),
     runs_by_wear: largest_runs_first(hardest_first, need => need.wear.units),
-    is_named: sets.map(set => jobs.any(job => job is :run(_, need) and need.set == set.id)),
     loads: List.filled(sets.size, []),
     is_placed: List.filled(jobs.size, false),
     is_open: List.filled(jobs.size, List.filled(sets.size, true)),
@@ -45,6 +44,13 @@ pub fn pack(sets: [TireSet], jobs: [Job], due_times: [Size], edit budget: Budget
 
   for set in 0..sets.size { search.close_misfits(set) }
   search.close_owed_sets()
+
+  // Rivals aren't counted unless a set is named. That would change where the search gives up, and
+  // a request that names none has to keep its answer.
+  if jobs.any(job => job.need().set is not none) {
+    if not search.place_named_runs() or not search.has_sets_for_rivals() { return none }
+  }
+
   if search.place_the_rest(edit budget) { search.loads } else { none }
 }
 
@@ -59,6 +65,12 @@ fn Job.ease(self) -> (Int, Int, Int) {
 // The race comes after every run and hand-back.
 fn Job.time(self) -> Int {
   if self is :run(time, _) { time } else { Int.max_value() }
+}
+
+fn Job.need(self) -> Need {
+  match self {
+    :run(_, need) | :stint(_, _, need) => need
+  }
 }
 
 // Tests whether two jobs need different sets, however little they wear them.
@@ -109,13 +121,33 @@ type Search {
   due_times: [Size],
   runs_by_laps: List<SizedRun>,
   runs_by_wear: List<SizedRun>,
-  is_named: List<Bool>,  // By set, whether some run will take no other.
   loads: List<Load>,
   is_placed: List<Bool>,
   is_open: List<List<Bool>>,  // By job and then by set, whether the job may still go there.
   open_counts: List<Int>,
   failures: List<Int>,  // One more than the number of times that each job has run out of sets.
   closed: List<(Size, Size)>,  // The jobs and sets that were closed, in order, for backtracking.
+}
+
+// These have one set each, so they take no search. Once they're placed, no named set has a load
+// like another's, and so none is taken to be like another.
+fn Search.place_named_runs(edit self) -> Bool {
+  for job in 0..@jobs.size {
+    if @jobs[job].need().set is none { continue }
+    set = @is_open[job].find(true) else return false
+    _ = @place(job, set)
+  }
+
+  true
+}
+
+// Returns the job's position in the set's load.
+fn Search.place(edit self, job: Size, set: Size) -> Size {
+  slot = @add_to_load(job, set)
+  @is_placed[job] = true
+  @close_misfits(set)
+  @close_owed_sets()
+  slot
 }
 
 // Returns false, with the loads as they were, if the jobs that are left can't all be placed. The
@@ -132,10 +164,7 @@ fn Search.place_the_rest(edit self, edit budget: Budget) -> Bool {
   for set in @sets_to_try(job) {
     if not @is_open[job][set] { continue }
     mark = @closed.size
-    slot = @add_to_load(job, set)
-    @is_placed[job] = true
-    @close_misfits(set)
-    @close_owed_sets()
+    slot = @place(job, set)
     if @place_the_rest(edit budget) { return true }
 
     budget.spend()
@@ -252,8 +281,6 @@ fn Search.sets_are_alike(self, a: Size, b: Size) -> Bool {
   @loads[a] == @loads[b]
     and @sets[a].lap_limit == @sets[b].lap_limit
     and Condition.on_arrival(@sets[a]) == Condition.on_arrival(@sets[b])
-    and not @is_named[a]
-    and not @is_named[b]
 }
 
 fn Search.close(edit self, job: Size, set: Size) {
@@ -332,4 +359,53 @@ fn Search.could_hold(self, take rooms: List<Room>, runs: [SizedRun]) -> Bool {
   }
 
   true
+}
+
+// Returns false if the jobs that are left plainly need more sets than the hand-backs leave them.
+// Named sets are never alike, so the search would have to try those jobs on them in every order.
+fn Search.has_sets_for_rivals(edit self) -> Bool {
+  var left = List<Size>()
+  for job, is_placed in @is_placed {
+    if not is_placed { left.push(job) }
+  }
+
+  left.sort_by(job => @jobs[job].need().max_start_wear.units)
+  if not @rivals_have_sets(left, 0, 0) { return false }
+  for earlier, due in @due_times {
+    if @due_times.get(earlier + 1) == due { continue }
+    if not @rivals_have_sets(left, due, earlier + 1) { return false }
+  }
+
+  true
+}
+
+// Gathers some of the jobs from `time` on, of which no two could share a set. Each of these rivals
+// needs a set of its own, besides the sets that are owed by then.
+fn Search.rivals_have_sets(edit self, pickiest_first: [Size], time: Size, owed: Size) -> Bool {
+  var rivals = List<Size>()
+  var is_of_use = @loads.map(load => owed > 0 and is_free_by(load, time))
+  for job in pickiest_first {
+    if @jobs[job].time() < time { continue }
+    if rivals.any(rival => @could_share(job, rival)) { continue }
+    rivals.push(job)
+    for set, is_open in @is_open[job] {
+      if is_open { is_of_use[set] = true }
+    }
+
+    if is_of_use.count(each => each) < rivals.size + owed { return false }
+  }
+
+  true
+}
+
+fn Search.could_share(edit self, job: Size, other: Size) -> Bool {
+  for set in 0..@sets.size {
+    if not @is_open[job][set] or not @is_open[other][set] { continue }
+    slot = @add_to_load(other, set)
+    fits = @fits(job, set)
+    _ = @loads[set].remove(slot)
+    if fits { return true }
+  }
+
+  false
 }

@@ -58,6 +58,19 @@ test "runs that are too many, or can't add up to fill the sets, are refused with
   expect not packs(3, runs([6, 6, 6, 6, 6, 6, 9, 6, 6]), dead_ends: 0)
 }
 
+// Each of eight sets is scrubbed by name, and then this many runs want one that has done no more.
+fn scrubs_and_pushes(count: Size) -> List<Job> {
+  List.filled_by(8, set => Job.run(set, Need { ..need(1), set }))
+    + List.filled_by(count, at => Job.run(8 + at, need(3, 4)))
+}
+
+test "runs that need a set each aren't tried on the named sets in every order" {
+  expect packs(8, scrubs_and_pushes(8), dead_ends: 0)
+  expect not packs(8, scrubs_and_pushes(9), dead_ends: 0)
+  expect packs(8, scrubs_and_pushes(6), due_times: [8, 8], dead_ends: 0)
+  expect not packs(8, scrubs_and_pushes(7), due_times: [8, 8], dead_ends: 0)
+}
+
 // Tries every set for every hand-back.
 fn hands_back_plainly(loads: [Load], due_times: [Size]) -> Bool {
   due = due_times.first() else return true
