@@ -50,6 +50,7 @@ class TireSet:
         most_wear = 0 if wanted.get("new") else wanted.get("max_start_wear", 100)
         check(self.is_held, f"{self.name} does {what} after it was handed back")
         check(self.compound == wanted["compound"], f"{self.name} is the wrong compound for {what}")
+        check(self.name == wanted.get("set", self.name), f"{self.name} isn't named by {what}")
         check(self.wear <= most_wear, f"{self.name} is too worn for {what}")
         check(laps <= self.limit and wear <= 100, f"{what} takes {self.name} past a limit")
         self.events.append([

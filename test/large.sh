@@ -53,3 +53,19 @@ PYTHON
 python3 "$(dirname "$0")/act_out.py" fallbacks.json out
 grep -q '(fallback 1)' out
 if grep 'gave up' out; then exit 1; fi
+
+# The same again, where every third run names a set, and so does its last fallback.
+python3 - > named.json <<'PYTHON'
+import json
+weekend = json.load(open("fallbacks.json"))
+runs = [run for session in weekend["sessions"] for run in session["runs"]]
+for at, run in enumerate(runs[::3]):
+    for choice in run, run["fallbacks"][-1]:
+        names = [each["name"] for each in weekend["sets"] if each["compound"] == choice["compound"]]
+        choice["set"] = names[at % len(names)]
+print(json.dumps(weekend))
+PYTHON
+
+"$PROGRAM" named.json > out
+python3 "$(dirname "$0")/act_out.py" named.json out
+if grep 'gave up' out; then exit 1; fi

@@ -82,6 +82,14 @@ test "a fallback that's built in code is reported as data" {
   expect report.sets[0].outings[0].choice == 1 and report.dropped == []
 }
 
+test "a set that's named in code is used, or else is named in the reason" {
+  var entered = weekend("S2", 0, 11)
+  entered.sessions[0].runs[0].set = "S1"
+  entered.sessions[0].runs[0].fallbacks = [Fallback { compound: "soft", set: "S2", laps: 5 }]
+  expect tires.allocate(entered).fallbacks[0].tried.map(choice => choice.result)
+    == [ChoiceResult.refused(Refusal.named_set_unsuitable("S1")), ChoiceResult.driven("S2")]
+}
+
 test "each failure can be caught by its type" {
   expect verdict(weekend("S1", 1, 5)) == "invalid"
   expect verdict(weekend("S2", 2, 5)) == "impossible"

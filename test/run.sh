@@ -29,6 +29,12 @@ grep -q 'Q3 banker (fallback 1) .* 15% -> 30%$' out
 grep -q 'hard long run (fallback 1) .* 0% -> 9%$' out
 grep -q 'two-stop, stint 3 .* 9% -> ' out
 
+# A run that names its set gets it.
+sed '/"soft push"/s/}/, "set": "S1"}/' "$project/examples/grand_prix.json" > weekend.json
+"$PROGRAM" weekend.json > out
+python3 "$project/test/act_out.py" weekend.json out
+grep -q '^S1 .* soft push  *0 -> 4 of 22 ' out
+
 code=0
 echo '{' | "$PROGRAM" > out 2> err || code=$?
 test "$code" = 2
