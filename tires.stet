@@ -67,6 +67,7 @@ pub fn allocate(entered: Request, max_dead_ends: Size = default_max_dead_ends) -
   claim if succeeds { promises.no_set_goes_back_twice(result) }
   claim if succeeds { promises.histories_are_unbroken(entered, result) }
   claim if succeeds { promises.outings_are_as_asked(entered, result) }
+  claim if succeeds { promises.named_sets_are_used(entered, result) }
   claim if succeeds { promises.no_set_is_overused(result) }
   claim if succeeds { promises.plans_have_tires(entered, result) }
   claim if succeeds { promises.no_run_is_lost(entered, result) }

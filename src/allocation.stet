@@ -214,6 +214,7 @@ spec fn is_suitable(
   laps = laps_after(weekend, drives, set, run_count)
   wear = wear_after(weekend, drives, set, run_count)
   weekend.sets[set].compound == need.compound
+    and (need.set is not some(named) or named == weekend.sets[set].id)
     and wear <= need.max_start_wear.units
     and laps + need.laps <= weekend.sets[set].lap_limit
     and wear + need.wear.units <= 100_000

@@ -122,6 +122,24 @@ spec fn is_within_limits(set: SetHistory, condition: Condition) -> Bool {
   condition.laps <= set.lap_limit and condition.wear <= 100
 }
 
+// A choice that names a set is never driven on another.
+pub spec fn named_sets_are_used(entered: Request, shown: Report) -> Bool {
+  every set in shown.sets {
+    every outing in set.outings { names_no_other_set(entered, set.name, outing) }
+  }
+}
+
+spec fn names_no_other_set(entered: Request, set: Text, outing: report.Outing) -> Bool {
+  every session in entered.sessions {
+    every run in session.runs {
+      if session.name == outing.session and run.name == outing.run {
+        outing.choice <= run.fallbacks.size
+          and (run.set_of(outing.choice) is not some(named) or named == set)
+      }
+    }
+  }
+}
+
 // `suits` covers each outing and stint, and this covers the sets that never run too.
 pub spec fn no_set_is_overused(shown: Report) -> Bool {
   every set in shown.sets { is_within_limits(set, set.end) }

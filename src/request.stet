@@ -124,6 +124,12 @@ internal spec fn Run.ask_of(self, compounds: [Compound], choice: Int) -> Ask {
   if choice == 0 { @ask(compounds) } else { @fallbacks[choice - 1].ask(compounds) }
 }
 
+internal spec fn Run.set_of(self, choice: Int) -> Name? {
+  require 0 <= choice <= @fallbacks.size
+
+  if choice == 0 { @set } else { @fallbacks[choice - 1].set }
+}
+
 internal spec fn Run.rank_of(self, choice: Int) -> Int {
   require 0 <= choice <= @fallbacks.size
 
@@ -180,7 +186,7 @@ pub spec fn Request.is_valid(self) -> Bool {
     and are_distinct(@sessions.map(session => session.name))
     and are_distinct(@race_plans.map(plan => plan.name))
     and every set in @sets { set.is_valid(@compounds) }
-    and every session in @sessions { session.is_valid(@compounds) }
+    and every session in @sessions { session.is_valid(@compounds, @sets) }
     and every plan in @race_plans { plan.is_valid(@compounds) }
 }
 
@@ -191,16 +197,26 @@ pub spec fn TireSet.is_valid(self, compounds: [Compound]) -> Bool {
     and (@laps_done == 0 or @wear_on_arrival(compounds) > 0)
 }
 
-pub spec fn Session.is_valid(self, compounds: [Compound]) -> Bool {
+pub spec fn Session.is_valid(self, compounds: [Compound], sets: [TireSet]) -> Bool {
   are_distinct(@runs.map(run => run.name))
-    and every run in @runs { run.is_valid(compounds) }
+    and every run in @runs { run.is_valid(compounds, sets) }
     and every due in @hand_backs { due.is_valid(compounds) }
 }
 
-pub spec fn Run.is_valid(self, compounds: [Compound]) -> Bool {
-  is_listed(compounds, @compound) and every at, fallback in @fallbacks {
-    is_listed(compounds, fallback.compound) and @rank_of(at) <= @rank_of(at + 1)
-  }
+pub spec fn Run.is_valid(self, compounds: [Compound], sets: [TireSet]) -> Bool {
+  is_listed(compounds, @compound)
+    and may_name(sets, @set, @compound)
+    and every at, fallback in @fallbacks {
+      is_listed(compounds, fallback.compound)
+        and may_name(sets, fallback.set, fallback.compound)
+        and @rank_of(at) <= @rank_of(at + 1)
+    }
+}
+
+// A choice names no set, or else one of the team's that's of its compound.
+pub spec fn may_name(sets: [TireSet], named: Name?, compound: Str) -> Bool {
+  name = named else return true
+  sets.find_where(set => set.name == name) is some(at) and sets[at].compound == compound
 }
 
 pub spec fn HandBack.is_valid(self, compounds: [Compound]) -> Bool {

@@ -86,7 +86,7 @@ pub fn Weekend.of(entered: Request) -> Weekend {
   var runs = List<Run>(), hand_backs = List<HandBack>()
   for at, session in entered.sessions {
     // The sessions that are done had no mistake.
-    invariant every done in 0..at { entered.sessions[done].is_valid(compounds) }
+    invariant every done in 0..at { entered.sessions[done].is_valid(compounds, entered.sets) }
 
     // The runs so far are those of the sessions that are done.
     invariant has_runs_of(runs, entered, at)
@@ -96,7 +96,7 @@ pub fn Weekend.of(entered: Request) -> Weekend {
 
     // A mistake in one run is a mistake in the request.
     prove if entered.is_valid() {
-      every run in session.runs { run.is_valid(compounds) }
+      every run in session.runs { run.is_valid(compounds, entered.sets) }
     }
 
     check_unique("run of {session.name}", session.runs.map(run => run.name))
@@ -132,7 +132,7 @@ fn find_compound(compounds: [request.Compound], name: Str) -> Size {
 
 fn set_of(compounds: [request.Compound], set: request.TireSet, id: Size) -> TireSet {
   claim succeeds == set.is_valid(compounds)
-  claim if succeeds { result.is_as_entered(compounds, set) }
+  claim if succeeds { result.is_as_entered(compounds, set, id) }
 
   compound = find_compound(compounds, set.compound)
   lap_limit = set.lap_limit else compounds[compound].lap_limit
@@ -145,7 +145,9 @@ fn set_of(compounds: [request.Compound], set: request.TireSet, id: Size) -> Tire
 
 fn need_of(compounds: [request.Compound], stint: request.Stint) -> Need {
   claim succeeds == is_listed(compounds, stint.compound)
-  claim if succeeds { result.is_as_entered(compounds, stint.ask(compounds)) }
+  claim if succeeds {
+    result.is_as_entered(compounds, stint.ask(compounds)) and result.set is none
+  }
 
   compound = find_compound(compounds, stint.compound)
   rate = stint.wear_per_lap else compounds[compound].wear_per_lap
@@ -159,6 +161,9 @@ fn need_of(compounds: [request.Compound], stint: request.Stint) -> Need {
 
 // Finds the set that one of a run's choices names, if it names any.
 fn find_set(sets: [request.TireSet], named: Name?, compound: Str, session: Str, run: Str) -> Size? {
+  claim succeeds == request.may_name(sets, named, compound)
+  claim if succeeds { is_set_named(sets, result, named) }
+
   name = try named
   at = sets.find_where(set => set.name == name) else fail Invalid.unknown_set(session, run, name)
   if sets[at].compound != compound { fail Invalid.set_of_other_compound(session, run, name) }
@@ -172,8 +177,8 @@ fn run_of(
   session: Size,
   session_name: Str,
 ) -> Run {
-  claim succeeds == run.is_valid(compounds)
-  claim if succeeds { result.is_as_entered(compounds, run, session) }
+  claim succeeds == run.is_valid(compounds, sets)
+  claim if succeeds { result.is_as_entered(compounds, sets, run, session) }
 
   stint = request.Stint {
     compound: run.compound,
@@ -189,7 +194,7 @@ fn run_of(
   var choices: List<Choice> = [Choice { rank: run.rank, need: first }]
   for at, fallback in run.fallbacks {
     invariant choices.size == at + 1
-    invariant every done, choice in choices { choice.is_as_entered(compounds, run, done) }
+    invariant every done, choice in choices { choice.is_as_entered(compounds, sets, run, done) }
 
     rank = fallback.rank else choices[at].rank
     if rank < choices[at].rank { fail Invalid.rank_improves(session_name, run.name, at + 1) }
@@ -244,7 +249,7 @@ pub spec fn Weekend.is_as_entered(self, entered: Request) -> Bool {
     and @sessions.size == entered.sessions.size
     and @plans.size == entered.race_plans.size
     and every at, name in @compounds { name == compounds[at].name }
-    and every at, set in @sets { set.is_as_entered(compounds, entered.sets[at]) }
+    and every at, set in @sets { set.is_as_entered(compounds, entered.sets[at], at) }
     and every at, name in @sessions { name == entered.sessions[at].name }
     and every at, plan in @plans { plan.is_as_entered(compounds, entered.race_plans[at]) }
     and has_runs_of(@runs, entered, entered.sessions.size)
@@ -257,7 +262,7 @@ pub spec fn has_runs_of(runs: [Run], entered: Request, session_count: Int) -> Bo
   runs.size == runs_before(entered, session_count) and every session in 0..session_count {
     every at, run in entered.sessions[session].runs {
       runs.get(runs_before(entered, session) + at) is some(kept)
-        and kept.is_as_entered(entered.compounds, run, session)
+        and kept.is_as_entered(entered.compounds, entered.sets, run, session)
     }
   }
 }
@@ -298,8 +303,10 @@ pub spec fn TireSet.is_as_entered(
   self,
   compounds: [request.Compound],
   set: request.TireSet,
+  at: Int,
 ) -> Bool {
-  @name == set.name
+  @id == at
+    and @name == set.name
     and is_named(compounds, @compound, set.compound)
     and @lap_limit == set.limit(compounds)
     and @laps_done == set.laps_done
@@ -316,6 +323,7 @@ pub spec fn Need.is_as_entered(self, compounds: [request.Compound], ask: Ask) ->
 pub spec fn Run.is_as_entered(
   self,
   compounds: [request.Compound],
+  sets: [request.TireSet],
   run: request.Run,
   session: Int,
 ) -> Bool {
@@ -323,18 +331,20 @@ pub spec fn Run.is_as_entered(
     and @session == session
     and @is_required == run.required
     and @choices.size == run.fallbacks.size + 1
-    and every at, choice in @choices { choice.is_as_entered(compounds, run, at) }
+    and every at, choice in @choices { choice.is_as_entered(compounds, sets, run, at) }
 }
 
 pub spec fn Choice.is_as_entered(
   self,
   compounds: [request.Compound],
+  sets: [request.TireSet],
   run: request.Run,
   at: Int,
 ) -> Bool {
   0 <= at <= run.fallbacks.size
     and @rank == run.rank_of(at)
     and @need.is_as_entered(compounds, run.ask_of(compounds, at))
+    and is_set_named(sets, @need.set, run.set_of(at))
 }
 
 pub spec fn HandBack.is_as_entered(
@@ -357,10 +367,15 @@ pub spec fn RacePlan.is_as_entered(
     and @is_protected == plan.protected
     and @stints.size == plan.stints.size
     and every at, need in @stints {
-      need.is_as_entered(compounds, plan.stints[at].ask(compounds))
+      need.is_as_entered(compounds, plan.stints[at].ask(compounds)) and need.set is none
     }
 }
 
 spec fn is_named(compounds: [request.Compound], at: Int, name: Str) -> Bool {
   0 <= at < compounds.size and compounds[at].name == name
+}
+
+spec fn is_set_named(sets: [request.TireSet], id: Size?, named: Name?) -> Bool {
+  at = id else return named is none
+  at < sets.size and named == sets[at].name
 }

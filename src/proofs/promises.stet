@@ -86,7 +86,7 @@ spec fn has_source(entered: Request, whole: Weekend, at: Int) -> Bool {
   run = whole.runs.get(at) else return false
   session = entered.sessions.get(run.session) else return false
   source = session.runs.get(at - runs_before(entered, run.session)) else return false
-  run.is_as_entered(entered.compounds, source, run.session)
+  run.is_as_entered(entered.compounds, entered.sets, source, run.session)
 }
 
 proof fn finds_source(entered: Request, whole: Weekend, at: Int, session_count: Int) {
@@ -108,10 +108,13 @@ proof fn runs_have_sources(entered: Request, whole: Weekend) {
 pub proof fn keeps_outings(entered: Request, outcome: Outcome, shown: Report) {
   require is_faithful(entered, outcome, shown)
   claim outings_are_as_asked(entered, shown)
+  claim named_sets_are_used(entered, shown)
 
   made = outcome.allocation
   prove every set, history in shown.sets {
-    every each, outing in history.outings { was_asked_for(entered, history, outing) }
+    every each, outing in history.outings {
+      was_asked_for(entered, history, outing) and names_no_other_set(entered, history.name, outing)
+    }
   } by {
     at = positions_of(set, report.run_sets(made), made.weekend.runs.size)[each]
     keeps_outing(entered, made, history, outing, set, at)
@@ -132,6 +135,7 @@ proof fn keeps_outing(
     outing.shows(made, set, at)
   require made.assignment.drives[at]?.set == set
   claim was_asked_for(entered, history, outing)
+  claim names_no_other_set(entered, history.name, outing)
 
   finds_source(entered, made.weekend, at, entered.sessions.size)
 }
