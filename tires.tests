@@ -1,5 +1,8 @@
+import codec
+import sha256
 import ./src/acting { act_out }
 import ./src/drawing { light_request, random_request, with_fallbacks, with_named_sets }
+import ./src/printing
 import ./src/samples { fallback, falling_back, race_plan, sample_request, session, soft_run, stint }
 
 test "the report has each set's weekend, the hand-backs, the plans and the dropped runs" {
@@ -272,4 +275,20 @@ test "naming a set for one run of the grand prix changes nobody's wear, and drop
 
   expect act_out(entered, shown) == ending
   expect shown.dropped == before.dropped and shown.dropped.size == 2
+}
+
+// The digest is of what the program answered before a set could be named.
+test "a request that names no set keeps its answer, down to the sets and where the search gives up" {
+  set_time_limit(120s)
+  var answers = ""
+  for seed in 0..200 {
+    drawn = random_request(if seed % 4 == 0 { :real } else { :crowded }, u64(seed))
+    entered = with_fallbacks(drawn, :crowded, (0, seed % 3), 0.0, u64(seed))
+    for max_dead_ends in [0, 3, 30, 2000] {
+      answers += printing.format(allocate(entered, max_dead_ends)) catch e { "{e}" }
+    }
+  }
+
+  expect codec.hex(sha256.sha256(answers))
+    == "dbaa8ae1d7134a628d29e7f15d8f9bd4a8cdb2cbed4641d2e43ab7aeb1fa8055"
 }
