@@ -1,8 +1,9 @@
 # Race weekend tire sets
 
 Divides a car's tire sets among practice, qualifying and race plans. It protects the chosen plans,
-gives the runs new or used sets in order of rank, and picks what to hand back. A run can say what
-it would settle for. The report shows each set's weekend, and why each run fell back or was dropped.
+gives the runs new or used sets in order of rank, and picks what to hand back. A run can name its
+set, and say what it would settle for. The report shows each set's weekend, and why each run fell
+back or was dropped.
 
     stet build
     tmp/main examples/small.json
@@ -48,8 +49,8 @@ tread, with up to three decimal places. An unknown field is an error.
 | `compounds` | `name`, `lap_limit`, `wear_per_lap` | |
 | `sets` | `name`, `compound` | its own `lap_limit`, and `laps_done` and `wear` if it arrives used |
 | `sessions`, in order | `name` | `runs`, `hand_backs` |
-| a session's `runs`, in order | `name`, `rank` (1 is best), `compound`, `laps` | `required`, `new`, `max_start_wear`, its own `wear_per_lap`, `fallbacks` |
-| a run's `fallbacks`, best first | `compound`, `laps` | `rank`, `new`, `max_start_wear`, its own `wear_per_lap` |
+| a session's `runs`, in order | `name`, `rank` (1 is best), `compound`, `laps` | `required`, `set`, `new`, `max_start_wear`, its own `wear_per_lap`, `fallbacks` |
+| a run's `fallbacks`, best first | `compound`, `laps` | `rank`, `set`, `new`, `max_start_wear`, its own `wear_per_lap` |
 | a session's `hand_backs`, due as it ends | `count` | the `compounds` that it takes |
 | `race_plans` | `name`, `protected`, `stints` | |
 | a plan's `stints` | `compound`, `laps` | `new`, `max_start_wear`, its own `wear_per_lap` |
@@ -71,6 +72,18 @@ fallbacks and missed its first choice, a table before Dropped runs has each choi
     Quali    Q3   fallback 1  2     driven on S1
 
 A run is dropped only if every choice was refused, and is listed with its first one's rank and reason.
+
+### Naming a set
+
+A run, or any of its fallbacks, may name one of the team's sets, which has to be of its `compound`:
+
+    {"name": "aero rake", "rank": 4, "compound": "soft", "laps": 3, "set": "U1"}
+
+That choice is driven on that set or not at all, and its other demands still apply. A fallback
+doesn't inherit the name, and a stint can't have one. Naming a set doesn't reserve it: the choice
+takes its turn by rank, and other runs and stints may use the set too. Whatever could use another
+set moves there, if that lets the choice fit. If the set couldn't do the choice even as it arrived,
+the reason is `set "U1" couldn't do it, even with nothing else to run`.
 
 ## Who gets what
 
@@ -113,13 +126,25 @@ has two drawn fallbacks, and all of qualifying is required. Those that have no a
 | 24, with 6 in qualifying | 5 in 7, of up to 10 laps | 2 of 788 | 0.3 s |
 | 30, with 6 to 12 in qualifying | 5 in 7, of up to 10 laps | 30 of 2,364 | 1.1 s |
 
+These are like them, with or without fallbacks and used sets, and from 5% to 90% of their choices name
+a set. The last row's are built to be hard: most or all of the eight softs are named by short runs,
+and 7 to 12 more runs, most of which want fresh tires, compete for them.
+
+| Runs | Practice on softs | Gave up on something | Slowest |
+|-|-|-|-|
+| The example's 18 | | 0 of 5,814 | 0.01 s |
+| 30, with 5 to 7 in qualifying | Half, of up to 16 laps | 0 of 3,994 | 0.1 s |
+| 30, with 5 to 7 in qualifying | 5 in 7, of up to 10 laps | 10 of about 6,000 | 0.8 s |
+| Up to 26 | Built to be hard | 46 of 1,000, and 72 without the names | 0.3 s |
+
 ## As a library
 
 `tires.allocate` takes a [Request](src/request.stet), built in code or read from JSON, and returns a
 [Report](src/report.stet). It reads and writes nothing. [tires.stet](tires.stet) names its types and
 failures. To use it in another project, run `stet add DIR team/tires` there, with this folder as DIR.
 Fallbacks go in a run's `fallbacks`. In the report, an outing's `choice` says which was driven, and
-`fallbacks` has the table above as data.
+`fallbacks` has the table above as data. A named set goes in a run's or a fallback's `set`. If it
+couldn't do the choice, the reason is `:named_set_unsuitable(name)`, and not `:no_suitable_set`.
 
 ```stet
 import io
@@ -147,6 +172,7 @@ terms of the request as it was entered and the report as it's returned.
 - Every run is either driven or listed as dropped, and no required run is dropped.
 - A run is driven once at most, on a set that suits the choice that the report names, and with that
   choice's laps and wear.
+- A choice that names a set is never driven on another.
 - A run that's driven on a fallback is listed under Fallbacks, with a reason for each earlier choice.
   That those reasons are true is only tested.
 - A set's laps and wear start as it arrived, and grow by just what each of its runs adds.
@@ -154,10 +180,11 @@ terms of the request as it was entered and the report as it's returned.
 ### Also proved
 
 - A request is refused as invalid exactly when it repeats a name, names an unknown compound, has a
-  set that's past a limit or has laps and no wear, has a plan with no stints, or has a fallback whose
-  rank is better than that of the choice before it.
-- The weekend that's searched and checked has the limits, counts, choices, ranks and marks that were
-  entered.
+  set that's past a limit or has laps and no wear, has a plan with no stints, has a fallback whose
+  rank is better than that of the choice before it, or has a choice that names an unknown set or one
+  of another compound.
+- The weekend that's searched and checked has the limits, counts, choices, named sets, ranks and
+  marks that were entered.
 - The check accepts every allocation that obeys the rules.
 - The report shows all of the allocation that was checked, and nothing else.
 
@@ -169,15 +196,17 @@ one that passed over a choice that fits, called every valid weekend impossible, 
 
 | What | How |
 |-|-|
-| An allocation is found whenever there is one, and follows the order above | Against a model that tries every allocation, on 4,000 fixed weekends and on generated ones. They have 2 to 5 compounds, and up to 8 sets. Half have up to 9 runs, and half have up to 6 with up to two fallbacks each |
+| An allocation is found whenever there is one, and follows the order above | Against a model that tries every allocation, on 6,000 fixed weekends and on generated ones. They have 2 to 5 compounds, and up to 8 sets. Half have up to 9 runs, and half have up to 6 with up to two fallbacks each. A third name sets |
 | A run falls back, or is dropped, only if the choices that it missed can't fit, or else the report says that the search gave up | Against that model, at the default limit, and at each from 0 to 99 until the search stops giving up |
 | The reason for refusing a choice, or for an impossible weekend, is true | The same |
-| The same three hold at a real size | On 100 fixed weekends of 13 to 20 sets and 12 to 28 runs, 60 with up to 20 runs and two fallbacks on each, and 100 with six runs and eight hand-backs, at the default limit. A plain search confirms that nothing which was refused would fit |
+| The same three hold at a real size | On 100 fixed weekends of 13 to 20 sets and 12 to 28 runs, 60 with up to 20 runs and two fallbacks on each, 120 of that size that name sets, and 100 with six runs and eight hand-backs, at the default limit. A plain search confirms that nothing which was refused would fit |
 | Used sets and hand-backs don't make the search give up | On 500 fixed weekends of six runs, 12 to 24 sets and up to 16 hand-backs |
 | Nor do two fallbacks on every run of the grand prix example, with all of qualifying required | On 300 fixed draws of the fallbacks. The times above were measured by hand |
+| Nor does naming sets in the grand prix example | On 400 fixed draws, half of them with fallbacks |
+| A request that names no set gets the answer that it got before one could be named | Against a digest of the earlier program's answers, for 200 fixed weekends at four limits |
 | The most worn free sets are handed back | Against every other choice, on drawn weekends of up to 20 sets |
-| The packing's shortcuts lose no answer | Against a plain search, on 3,000 packings of three sets |
-| The JSON is read, and the report printed, faithfully | By examples, and by scripts that act out what the built program prints for a grand prix and for 300 runs, with and without fallbacks. They need Python 3 |
+| The packing's shortcuts lose no answer | Against a plain search, on 5,000 packings of three sets |
+| The JSON is read, and the report printed, faithfully | By examples, and by scripts that act out what the built program prints for a grand prix and for 300 runs, with and without fallbacks and named sets. They need Python 3 |
 | Another project can use the library | By a script that adds it to a new one, and runs the program above |
 
 Larger weekends' reports are acted out, but nothing checks that they're the best, or that their
