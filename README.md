@@ -127,14 +127,14 @@ has two drawn fallbacks, and all of qualifying is required. Those that have no a
 | 30, with 6 to 12 in qualifying | 5 in 7, of up to 10 laps | 30 of 2,364 | 1.1 s |
 
 These are like them, with or without fallbacks and used sets, and from 5% to 90% of their choices name
-a set. The last row's are built to be hard: most or all of the eight softs are named by short runs,
+a set. The last row's are built to be hard: short runs name the softs, usually seven or all eight,
 and 7 to 12 more runs, most of which want fresh tires, compete for them.
 
 | Runs | Practice on softs | Gave up on something | Slowest |
 |-|-|-|-|
 | The example's 18 | | 0 of 5,814 | 0.01 s |
 | 30, with 5 to 7 in qualifying | Half, of up to 16 laps | 0 of 3,994 | 0.1 s |
-| 30, with 5 to 7 in qualifying | 5 in 7, of up to 10 laps | 10 of about 6,000 | 0.8 s |
+| 30, with 5 to 7 in qualifying | 5 in 7, of up to 10 laps | 10 of 5,988 | 0.8 s |
 | Up to 26 | Built to be hard | 46 of 1,000, and 72 without the names | 0.3 s |
 
 ## As a library
