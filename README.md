@@ -168,29 +168,36 @@ terms of the request as it was entered and the report as it's returned.
 - A set that was handed back is in no later session and no race plan.
 - Each hand-back has exactly its count, of the compounds that it takes, and no set goes back twice.
 - No set passes its lap limit or 100% wear, in the sessions or in any plan that has tires.
-- Every protected plan has a different, suitable set for each stint.
+- Every protected plan has a suitable set for each stint, and uses no set twice. The plans are
+  alternatives, so two of them may count on the same set.
 - Every run is either driven or listed as dropped, and no required run is dropped.
 - A run is driven once at most, on a set that suits the choice that the report names, and with that
   choice's laps and wear.
 - A choice that names a set is never driven on another.
 - A run that's driven on a fallback is listed under Fallbacks, with a reason for each earlier choice.
-  That those reasons are true is only tested.
 - A set's laps and wear start as it arrived, and grow by just what each of its runs adds.
 
 ### Also proved
 
-- A request is refused as invalid exactly when it repeats a name, names an unknown compound, has a
-  set that's past a limit or has laps and no wear, has a plan with no stints, has a fallback whose
-  rank is better than that of the choice before it, or has a choice that names an unknown set or one
-  of another compound.
-- The weekend that's searched and checked has the limits, counts, choices, named sets, ranks and
-  marks that were entered.
-- The check accepts every allocation that obeys the rules.
-- The report shows all of the allocation that was checked, and nothing else.
+- A request is refused as invalid if it has one of these mistakes, and not otherwise:
+  - Two compounds, two sets, two sessions, two plans or two runs of one session have the same name.
+  - It names an unknown compound.
+  - A set arrives past a limit, or with laps and no wear.
+  - A plan has no stints.
+  - A fallback has a better rank than the choice before it.
+  - A choice names an unknown set, or one of another compound.
+- The search and the check are given the sets, runs, hand-backs and plans just as they were entered.
+- The check never rejects an allocation that obeys the rules.
+- The report shows the whole allocation that was checked, and adds nothing to it.
 
-The proofs start at a `Request` and stop at a `Report`. They don't say that a call returns, or that
-its allocation is a good one. A search that dropped every optional run would meet them, and so would
-one that passed over a choice that fits, called every valid weekend impossible, or always gave up.
+### What the proofs leave out
+
+- Reading the JSON and printing the tables. A blank name, a number that's out of range or an unknown
+  field is refused as the JSON is read.
+- That the reason for a fallback, a dropped run or an impossible weekend is true.
+- That a call returns, finds an allocation when there is one, or follows the order under "Who gets
+  what". A search that dropped every optional run would meet the proofs, and so would one that passed
+  over a choice that fits, called every valid weekend impossible, or always gave up.
 
 ### Only tested
 
@@ -210,4 +217,5 @@ one that passed over a choice that fits, called every valid weekend impossible, 
 | Another project can use the library | By a script that adds it to a new one, and runs the program above |
 
 Larger weekends' reports are acted out, but nothing checks that they're the best, or that their
-reasons are true.
+reasons are true. The generated weekends' plans have three stints at most. With nine or more, the
+search can give up on a weekend that has only a few runs: see [REVIEWS.md](REVIEWS.md).
