@@ -273,3 +273,22 @@ test "a run may fall back on the set that couldn't do its first choice" with sce
       == CommandResult { stdout }
   })
 }
+
+fn run_with_sets(names: [Str]) -> CommandResult {
+  sets = names.map(name => "\{\"name\": \"{name}\", \"compound\": \"soft\"}").join(", ")
+  input = """
+    \{"compounds": [\{"name": "soft", "lap_limit": 20, "wear_per_lap": 4}], "sets": [{sets}]}
+    """
+  run_command("", input: input)
+}
+
+test "a stray space doesn't make a second set, but any other difference does" with scenarios {
+  with_tool(() => {
+    expect run_with_sets(["S2", "S2 "])
+      == failed(2, `"sets[1].name": can't begin or end with a space`)
+    expect run_with_sets([" S2"]) == failed(2, `"sets[0].name": can't begin or end with a space`)
+    expect run_with_sets([" "])
+      == failed(2, `"sets[0].name": must be one line of printable text, and not blank`)
+    expect run_with_sets(["S2", "s2", "S 2"]).stdout.count("spare") == 3
+  })
+}
