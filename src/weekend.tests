@@ -140,3 +140,26 @@ test "a named set has to be of the choice's own compound, and not just of its ru
     `{"compound": "hard", "laps": 2, "set": "S1"}`
   ) fails Invalid.set_of_other_compound("FP1", "push", "S1")
 }
+
+// Every text in a request is a name, so this covers any that's added to the sample later.
+test "a name of any kind is refused, with its place, if it begins or ends with a space" {
+  (before, after) = each((" ", ""), ("", " "), ("  ", "  "))
+  fields = `"new": true, "set": "S1", "fallbacks": [{"compound": "soft", "laps": 2, "set": "S1"}]`
+  pieces: List<Text> = sample.replace(`"new": true`, fields).split('"').map(piece => "{piece}")
+
+  var places = Set<Text>()
+  for at in 1..pieces.size by 2 {
+    is_key = pieces[at + 1].starts_with(":")
+    if is_key { continue }
+    var padded = copy pieces
+    padded[at] = "{before}{pieces[at]}{after}"
+    _ = Request.from_json(padded.join("\"")) catch e {
+      _ = places.add(e.path)
+      continue
+    }
+
+    panic("\"{padded[at]}\" was accepted")
+  }
+
+  expect places.size == 18
+}
