@@ -2,7 +2,8 @@
 
 ## Open questions about the spec
 
-None.
+- Should a name that begins or ends with another kind of space, such as a no-break space, be refused
+  too? For now only the ordinary space is, and the others are look-alikes that count as different.
 
 ## Rules that must always hold
 
@@ -53,7 +54,7 @@ None.
   already past a limit, or has laps and 0 wear, is bad input.
 - A lap count or limit is at most 100,000, which is as long as a set lasts at the smallest wear rate.
   No weekend is refused for its size.
-- Names are compared exactly. They're unique within their kind, and a run's within its session.
+- Names are unique within their kind, and a run's within its session.
 - A hand-back before any running is entered as a first session with no runs.
 - A refused choice's reason names the first protected plan that, together with those listed before
   it, is in its way. If it wouldn't fit even with no plans, the reason is the hand-backs, and failing

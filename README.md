@@ -44,6 +44,10 @@ all be met, 2 for bad input, 3 if output was lost, and 4 if the search gave up o
 [examples/small.json](examples/small.json) shows the shape. Wear is a percentage of a set's usable
 tread, with up to three decimal places. An unknown field is an error.
 
+A name can't begin or end with a space. Otherwise names are compared exactly, so other look-alikes
+count as different: `S2`, `s2` and `S 2` are three sets, and an `S2` that ends with a no-break space
+is a fourth.
+
 | Entry | Needs | May have |
 |-|-|-|
 | `compounds` | `name`, `lap_limit`, `wear_per_lap` | |
@@ -192,8 +196,8 @@ terms of the request as it was entered and the report as it's returned.
 
 ### What the proofs leave out
 
-- Reading the JSON and printing the tables. A blank name, a number that's out of range or an unknown
-  field is refused as the JSON is read.
+- Reading the JSON and printing the tables. A name that's blank or has a space at either end, a
+  number that's out of range or an unknown field is refused as the JSON is read.
 - That the reason for a fallback, a dropped run or an impossible weekend is true.
 - That a call returns, finds an allocation when there is one, or follows the order under "Who gets
   what". A search that dropped every optional run would meet the proofs, and so would one that passed

@@ -16,9 +16,12 @@ pub type LapsDone = Int where 0 <= it <= longest_life
 pub type Rank = Int where it >= 1
 pub type SetCount = Int where it >= 0
 
-pub type Name = Text where is_name(it), "must be one line of printable text, and not blank"
+pub type Name = Line
+  where not it.starts_with(" ") and not it.ends_with(" "), "can't begin or end with a space"
 
-fn is_name(text: Str) -> Bool {
+type Line = Text where is_line(it), "must be one line of printable text, and not blank"
+
+fn is_line(text: Str) -> Bool {
   not text.is_blank() and not text.char_list().any(char => char.is_unsafe_to_print())
 }
 
