@@ -1,7 +1,7 @@
 import ./acting { takes }
 import ./drawing { Shape, SmallShape, random_request, with_fallbacks }
 import ./report { Report, SetHistory }
-import ./request { HandBack, Request, Session }
+import ./request { HandBack, Laps, LapsDone, Request, Run, Session }
 import ./samples { first_choices, race_plan, sample_request, session, soft_run, stint }
 import /tires
 
@@ -29,6 +29,24 @@ test "a set moves to a later hand-back that takes only its compound" {
   soft_only = Session { name: "FP2", hand_backs: [HandBack { count: 1, compounds: ["soft"] }] }
   entered = sample_request("S1 H1", [session("FP1", [soft_run("a", 1, 9)], 1), soft_only])
   expect pick(Weekend.of(entered), Fit { drives: first_choices([0]), stint_sets: [] }) == [1, 0]
+}
+
+// B has done 6 laps of 20, which leaves it more worn than A ever is here.
+fn a_beside_b(lap_limit: Laps, laps_done: LapsDone, take runs: List<Run> = []) -> Report {
+  var entered = sample_request("A B", [session("FP1", runs, hand_back: 1)])
+  entered.sets[0].lap_limit = lap_limit
+  entered.sets[0].laps_done = laps_done
+  entered.sets[1].laps_done = 6
+  tires.allocate(entered)
+}
+
+test "a set that has reached its lap limit goes back first, and is shown with its true wear" {
+  for shown in [a_beside_b(5, 5), a_beside_b(5, 2, [soft_run("run", 1, 3, set: "A")])] {
+    expect shown.sets.map(set => set.handed_back_after) == ["FP1", none]
+    expect shown.sets[0].end == tires.Condition { laps: 5, wear: 20 }
+  }
+
+  expect a_beside_b(6, 5).sets.map(set => set.handed_back_after) == [none, "FP1"]
 }
 
 // Tests that no later session and no race plan counts on the set.
