@@ -57,8 +57,12 @@ fn is_free(shown: Report, set: SetHistory, later: [Session]) -> Bool {
     )
 }
 
-// Lists the total wear of every choice of sets that meets the hand-backs, and leaves the report's
-// runs and stints where they are.
+fn counted_wear(set: SetHistory) -> Percent {
+  if set.end.laps == set.lap_limit { 100 } else { set.end.wear }
+}
+
+// Lists the total counted wear of every choice of sets that meets the hand-backs, and leaves the
+// report's runs and stints where they are.
 fn wear_of_each_choice(entered: Request, shown: Report) -> List<Percent> {
   var choices = Map<u64, Percent>()  // A key has a bit for each set that has gone back.
   choices[0] = 0
@@ -83,19 +87,38 @@ fn with_one_more(
   for gone, wear in choices {
     for at, set in sets {
       bit = u64(1) << u64(at)
-      if may_go[at] and (gone & bit) == 0 { larger[gone | bit] = wear + set.end.wear }
+      if may_go[at] and (gone & bit) == 0 { larger[gone | bit] = wear + counted_wear(set) }
     }
   }
 
   larger
 }
 
+fn is_usable(set: SetHistory) -> Bool { set.end.laps < set.lap_limit and set.end.wear < 100 }
+
+// Expects that no usable set went back where a kept one, which can't do another lap, could have.
+fn check_no_useless_spare(entered: Request, shown: Report) {
+  useless = shown.sets.filter(set => set.handed_back_after is none and not is_usable(set))
+  var given = 0
+  for at, ended in entered.sessions {
+    for due in ended.hand_backs {
+      gone = shown.sets.filter(set => shown.hand_backs[given].sets.has(set.name))
+      given += 1
+      if not gone.any(set => is_usable(set)) { continue }
+      for set in useless {
+        expect not (takes(due, set.compound) and is_free(shown, set, entered.sessions[at + 1..]))
+      }
+    }
+  }
+}
+
 // Returns whether less worn sets could have gone back instead.
 fn check_most_worn(entered: Request) -> Bool {
   shown = tires.allocate(entered, 500) catch _ { return false }  // The model checks the refusals.
+  check_no_useless_spare(entered, shown)
   totals = wear_of_each_choice(entered, shown)
   gone = shown.sets.filter(set => set.handed_back_after is not none)
-  expect totals.max() == gone.sum(set => set.end.wear)
+  expect totals.max() == gone.sum(set => counted_wear(set))
   totals.min() != totals.max()
 }
 
