@@ -19,9 +19,10 @@
    choice, but only as far as they need some choice.
 7. The reason that's given for refusing a choice is true, as things stood at its turn. If the search
    gave up on finding it, the report says only that the choice can't fit.
-8. A request without fallbacks gets exactly the answer that it got before there were any.
+8. Where the search gives up neither in an earlier version nor in this one, every choice, reason,
+   starting wear and error is the same, unless a name is now refused. Among equally good
+   allocations, which set does what may differ, and the hand-backs with it.
 9. A choice that names a set is never driven on another.
-10. A request that names no set gets exactly the answer that it got before one could be named.
 
 ## Other rules
 

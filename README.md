@@ -214,7 +214,7 @@ terms of the request as it was entered and the report as it's returned.
 | Used sets and hand-backs don't make the search give up | On 500 fixed weekends of six runs, 12 to 24 sets and up to 16 hand-backs |
 | Nor do two fallbacks on every run of the grand prix example, with all of qualifying required | On 300 fixed draws of the fallbacks. The times above were measured by hand |
 | Nor does naming sets in the grand prix example | On 400 fixed draws, half of them with fallbacks |
-| A request that names no set gets the answer that it got before one could be named | Against a digest of the earlier program's answers, for 200 fixed weekends at four limits |
+| A weekend that an earlier version settled keeps its choices, reasons, starting wears and errors | Against a digest of that version's answers, for 400 fixed weekends |
 | The most worn free sets are handed back | Against every other choice, on drawn weekends of up to 20 sets |
 | The packing's shortcuts lose no answer | Against a plain search, on 5,000 packings of three sets |
 | The JSON is read, and the report printed, faithfully | By examples, and by scripts that act out what the built program prints for a grand prix and for 300 runs, with and without fallbacks and named sets. They need Python 3 |

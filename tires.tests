@@ -1,8 +1,7 @@
 import codec
 import sha256
-import ./src/acting { act_out }
+import ./src/acting { act_out, reasons_given }
 import ./src/drawing { light_request, random_request, with_fallbacks, with_named_sets }
-import ./src/printing
 import ./src/samples { fallback, falling_back, race_plan, sample_request, session, soft_run, stint }
 
 test "the report has each set's weekend, the hand-backs, the plans and the dropped runs" {
@@ -277,18 +276,28 @@ test "naming a set for one run of the grand prix changes nobody's wear, and drop
   expect shown.dropped == before.dropped and shown.dropped.size == 2
 }
 
-// The digest is of what the program answered before a set could be named.
-test "a request that names no set keeps its answer, down to the sets and where the search gives up" {
+// Lists a weekend's choices, reasons and starting wears, or its error, and none of its sets.
+fn decisions(entered: Request) -> Text {
+  shown = allocate(entered) catch Impossible(why) { return "{why}" }
+  expect shown.is_exhaustive
+  reasons = entered.sessions.flat_map(
+    held => held.runs.flat_map(run => reasons_given(shown, held.name, run.name))
+  )
+  "{act_out(entered, shown)} {reasons}"
+}
+
+// The digest is of an earlier program's answers, and its search gave up on none of these.
+test "a weekend that was settled keeps its choices, reasons, starting wears and errors" {
   set_time_limit(120s)
   var answers = ""
-  for seed in 0..200 {
+  for seed in 0..400 {
     drawn = random_request(if seed % 4 == 0 { :real } else { :crowded }, u64(seed))
     entered = with_fallbacks(drawn, :crowded, (0, seed % 3), 0.0, u64(seed))
-    for max_dead_ends in [0, 3, 30, 2000] {
-      answers += printing.format(allocate(entered, max_dead_ends)) catch e { "{e}" }
-    }
+    answers += decisions(
+      if seed < 200 { entered } else { with_named_sets(entered, 0.3, u64(seed)) }
+    )
   }
 
   expect codec.hex(sha256.sha256(answers))
-    == "dbaa8ae1d7134a628d29e7f15d8f9bd4a8cdb2cbed4641d2e43ab7aeb1fa8055"
+    == "188660ec37711c9e59d2977c93af291f0613f4c8bb457688ac07b6898abca35e"
 }
