@@ -23,6 +23,7 @@
    starting wear and error is the same, unless a name is now refused. Among equally good
    allocations, which set does what may differ, and the hand-backs with it.
 9. A choice that names a set is never driven on another.
+10. A free set with no laps left is never kept while a usable one goes back in its place.
 
 ## Other rules
 

@@ -101,7 +101,8 @@ Nothing on this list is given up for something below it.
    each got.
 5. Each plan that isn't protected, and the freshest sets for it.
 
-Of the sets that this leaves free, the most worn are handed back.
+Of the sets that this leaves free, the most worn are handed back. For this, one that has reached
+its lap limit counts as 100% worn, though the report shows its true wear.
 
 Fitting runs onto sets is bin packing, so the search gives up on a question after
 `--max-dead-ends` (100,000 by default). The report then says so, and marks any choice that was
@@ -215,7 +216,7 @@ terms of the request as it was entered and the report as it's returned.
 | Nor do two fallbacks on every run of the grand prix example, with all of qualifying required | On 300 fixed draws of the fallbacks. The times above were measured by hand |
 | Nor does naming sets in the grand prix example | On 400 fixed draws, half of them with fallbacks |
 | A weekend that an earlier version settled keeps its choices, reasons, starting wears and errors | Against a digest of that version's answers, for 400 fixed weekends |
-| The most worn free sets are handed back | Against every other choice, on drawn weekends of up to 20 sets |
+| The most worn free sets are handed back, and none that has no laps left is kept in place of a usable one | Against every other choice, on drawn weekends of up to 20 sets |
 | The packing's shortcuts lose no answer | Against a plain search, on 5,000 packings of three sets |
 | The JSON is read, and the report printed, faithfully | By examples, and by scripts that act out what the built program prints for a grand prix and for 300 runs, with and without fallbacks and named sets. They need Python 3 |
 | Another project can use the library | By a script that adds it to a new one, and runs the program above |

@@ -1,9 +1,10 @@
 // Matches spare sets to the hand-backs.
+import ./allocation { condition_after }
 import ./request { Percent }
 import ./fitting { Fit }
-import ./weekend { Weekend }
+import ./weekend { Weekend, worn_out }
 
-// A set that no race plan counts on.
+// A set that no race plan counts on. One that has reached its lap limit counts as worn out.
 pub data Spare { id: Size, compound: Size, wear: Percent = 0, last_session: Size = 0 }
 
 // Returns each set's hand-back, or none for a set that's kept. The most worn sets go.
@@ -31,12 +32,13 @@ pub fn fill(weekend: Weekend, offered: [Spare]) -> List<List<Spare>> {
 fn spares(weekend: Weekend, fit: Fit) -> List<Spare> {
   var sets = List<Spare>()
   for id, set in weekend.sets {
-    sets.push(Spare { id, compound: set.compound, wear: set.wear })
+    end = condition_after(weekend, fit.drives, id, weekend.runs.size)
+    wear = if end.laps == set.lap_limit { worn_out } else { end.wear }
+    sets.push(Spare { id, compound: set.compound, wear })
   }
 
   for at, run in weekend.runs {
     drive = fit.drives[at] else continue
-    sets[drive.set].wear += run.choices[drive.choice].need.wear
     sets[drive.set].last_session = run.session
   }
 
