@@ -2,6 +2,7 @@ import codec
 import sha256
 import ./src/acting { act_out, reasons_given }
 import ./src/drawing { light_request, random_request, with_fallbacks, with_named_sets }
+import ./src/printing
 import ./src/samples { fallback, falling_back, race_plan, sample_request, session, soft_run, stint }
 
 test "the report has each set's weekend, the hand-backs, the plans and the dropped runs" {
@@ -274,6 +275,33 @@ test "naming a set for one run of the grand prix changes nobody's wear, and drop
 
   expect act_out(entered, shown) == ending
   expect shown.dropped == before.dropped and shown.dropped.size == 2
+}
+
+// The grand prix example, with these lap limits for its softs.
+fn with_soft_limits(limits: [Laps]) -> Request {
+  var entered = Request.from_json(grand_prix)
+  for at, limit in limits { entered.sets[at].lap_limit = limit }
+  entered
+}
+
+fn safety_car_row(shown: Report) -> Text {
+  text = printing.format(shown)
+  row = text.lines().first_where(line => line.starts_with("late safety car"))
+    else panic("it's listed")
+  row.trim_prefix("late safety car").trim()
+}
+
+test "a plan that has tires never reads no tires, however soon the search gives up" {
+  set_time_limit(120s)
+  entered = with_soft_limits([22, 22, 22, 23, 24, 25, 26, 27])
+  var rows = Set<Text>()
+  for max_dead_ends in List.filled_by(120, limit => limit) + [200, 500, 1000, 5000] {
+    row = safety_car_row(allocate(entered, max_dead_ends) catch Undecided(_) { continue })
+    expect row == "search gave up" or row.starts_with("possible")
+    _ = rows.add(row)
+  }
+
+  expect rows.has("search gave up")
 }
 
 // Lists a weekend's choices, reasons and starting wears, or its error, and none of its sets.
