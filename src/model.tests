@@ -214,6 +214,37 @@ fn Model.check_turns(self, shown: Report) {
   }
 }
 
+fn is_no_more_worn(wear: [Percent], given: [Percent]) -> Bool {
+  every at, each in wear { each <= given[at] }
+}
+
+// Tests that each run and each of these plans has what it was given, or the same on fresher tires.
+fn Ending.costs_nothing(self, given: Ending, plans: [Size]) -> Bool {
+  every at, owed in given.starts {
+    owed is not some(start)
+      or (@starts[at] is some(own) and own.choice == start.choice and own.wear <= start.wear)
+  }
+    and every at in plans {
+      given.plan_wear[at] is not some(owed)
+        or (@plan_wear[at] is some(own) and is_no_more_worn(own, owed))
+    }
+}
+
+// Expects that a plan which is said to have no tires can't have any beside what outranks it, as the
+// report has that.
+fn Model.check_plans(self, shown: Report, given: Ending) {
+  var ahead = copy @protected_plans
+  for at, plan in shown.race_plans {
+    if plan.stints is none {
+      expect not @endings.any(
+        ending => ending.plan_wear[at] is not none and ending.costs_nothing(given, ahead)
+      )
+    }
+
+    ahead.push(at)
+  }
+}
+
 fn Model.check_impossible(self, said: Impossible) {
   truth = @why_impossible()
   if said is :required_run(session, run, reason)
@@ -238,6 +269,7 @@ fn Model.check_call(self, max_dead_ends: Size) -> Result {
 
   ending = act_out(@entered, shown)
   @check_turns(shown)
+  @check_plans(shown, ending)
   if not shown.is_exhaustive { return :cut_short }
   expect ending == @best_ending()
   :best
