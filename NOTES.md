@@ -24,6 +24,7 @@
    allocations, which set does what may differ, and the hand-backs with it.
 9. A choice that names a set is never driven on another.
 10. A free set with no laps left is never kept while a usable one goes back in its place.
+11. A plan reads `no tires` only if it can't have any beside what outranks it.
 
 ## Other rules
 

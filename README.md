@@ -110,6 +110,10 @@ refused for that reason. The run's next choice still gets its turn, and choices 
 get the tires that it could have had. If a choice is known not to fit, but the search gave up on why,
 the report says that and blames nothing.
 
+A plan that isn't protected reads `possible` if it got tires, and `no tires` if it can't have any
+beside what outranks it. If the search gave up before it found some, the plan reads `search gave up`,
+with no stints.
+
 What makes it hard is many runs on one compound. On generated weekends, with half of the sets used,
 or all of them where there's one compound:
 
@@ -149,7 +153,9 @@ and 7 to 12 more runs, most of which want fresh tires, compete for them.
 failures. To use it in another project, run `stet add DIR team/tires` there, with this folder as DIR.
 Fallbacks go in a run's `fallbacks`. In the report, an outing's `choice` says which was driven, and
 `fallbacks` has the table above as data. A named set goes in a run's or a fallback's `set`. If it
-couldn't do the choice, the reason is `:named_set_unsuitable(name)`, and not `:no_suitable_set`.
+couldn't do the choice, the reason is `:named_set_unsuitable(name)`, and not `:no_suitable_set`. A
+plan that got no tires has none for its `stints`, and its `search_gave_up` tells `search gave up` from
+`no tires`.
 
 ```stet
 import io
@@ -199,7 +205,8 @@ terms of the request as it was entered and the report as it's returned.
 
 - Reading the JSON and printing the tables. A name that's blank or has a space at either end, a
   number that's out of range or an unknown field is refused as the JSON is read.
-- That the reason for a fallback, a dropped run or an impossible weekend is true.
+- That the reason for a fallback, a dropped run or an impossible weekend is true, or that a plan
+  which reads `no tires` can't have any.
 - That a call returns, finds an allocation when there is one, or follows the order under "Who gets
   what". A search that dropped every optional run would meet the proofs, and so would one that passed
   over a choice that fits, called every valid weekend impossible, or always gave up.
@@ -211,7 +218,8 @@ terms of the request as it was entered and the report as it's returned.
 | An allocation is found whenever there is one, and follows the order above | Against a model that tries every allocation, on 6,000 fixed weekends and on generated ones. They have 2 to 5 compounds, and up to 8 sets. Half have up to 9 runs, and half have up to 6 with up to two fallbacks each. A third name sets |
 | A run falls back, or is dropped, only if the choices that it missed can't fit, or else the report says that the search gave up | Against that model, at the default limit, and at each from 0 to 99 until the search stops giving up |
 | The reason for refusing a choice, or for an impossible weekend, is true | The same |
-| The same three hold at a real size | On 100 fixed weekends of 13 to 20 sets and 12 to 28 runs, 60 with up to 20 runs and two fallbacks on each, 120 of that size that name sets, and 100 with six runs and eight hand-backs, at the default limit. A plain search confirms that nothing which was refused would fit |
+| A plan reads `no tires` only if it can't have any beside what outranks it | The same |
+| The same four hold at a real size | On 100 fixed weekends of 13 to 20 sets and 12 to 28 runs, 60 with up to 20 runs and two fallbacks on each, 120 of that size that name sets, and 100 with six runs and eight hand-backs, at the default limit. A plain search confirms that nothing which was refused would fit |
 | Used sets and hand-backs don't make the search give up | On 500 fixed weekends of six runs, 12 to 24 sets and up to 16 hand-backs |
 | Nor do two fallbacks on every run of the grand prix example, with all of qualifying required | On 300 fixed draws of the fallbacks. The times above were measured by hand |
 | Nor does naming sets in the grand prix example | On 400 fixed draws, half of them with fallbacks |

@@ -227,9 +227,12 @@ fn Acting.hand_back(edit self, session: Session, due: HandBack) {
 
 fn Acting.race(edit self, plan: RacePlan) {
   var raced = report.RacePlan { name: plan.name, is_protected: plan.protected, stints: none }
-  if @shown.race_plans[@log.race_plans.size].stints is some(stints) {
+  given = @shown.race_plans[@log.race_plans.size]
+  if given.stints is some(stints) {
     expect Set.of(stints.map(stint => stint.set)).size == plan.stints.size
     raced.stints = List.filled_by(stints.size, at => @stint(stints[at].set, plan.stints[at]))
+  } else if not @shown.is_exhaustive {
+    raced.search_gave_up = given.search_gave_up
   }
 
   expect raced.stints is not none or not plan.protected

@@ -235,7 +235,7 @@ fn Ending.costs_nothing(self, given: Ending, plans: [Size]) -> Bool {
 fn Model.check_plans(self, shown: Report, given: Ending) {
   var ahead = copy @protected_plans
   for at, plan in shown.race_plans {
-    if plan.stints is none {
+    if plan.stints is none and not plan.search_gave_up {
       expect not @endings.any(
         ending => ending.plan_wear[at] is not none and ending.costs_nothing(given, ahead)
       )

@@ -60,7 +60,8 @@ pub Undecided is Shown {
 pub type Outcome {
   pub readonly allocation: Allocation,
   pub readonly refusals: List<List<Refusal>>,  // For each run, by choice.
-  pub readonly is_exhaustive: Bool,            // False if the search gave up on any question.
+  pub readonly undecided_plans: List<Size>,  // Those that the search gave up on finding tires for.
+  pub readonly is_exhaustive: Bool,  // False if the search gave up on any question.
 }
   claim explains_each_miss(@refusals, @allocation)
 
@@ -79,7 +80,7 @@ pub fn allocate(weekend: Weekend, max_dead_ends: Size) -> Outcome {
   planner.admit_required_runs()
   refusals = planner.take_turns()
   planner.share_fresh_tires()
-  planner.keep_other_plans()
+  undecided_plans = planner.keep_other_plans()
 
   assignment = Assignment {
     drives: planner.fit.drives,
@@ -92,7 +93,7 @@ pub fn allocate(weekend: Weekend, max_dead_ends: Size) -> Outcome {
     panic("the choices that runs missed aren't the ones that were refused")
   }
 
-  Outcome { allocation, refusals, is_exhaustive: not planner.fitter.has_given_up }
+  Outcome { allocation, refusals, undecided_plans, is_exhaustive: not planner.fitter.has_given_up }
 }
 
 // `granted` is what has been decided so far, and `fit` is one way to meet it.
@@ -300,11 +301,17 @@ fn Planner.start_wear(self, claimant: Claimant) -> Percent {
 }
 
 // A plan that isn't protected comes last, so it's kept only if that costs nobody a run or a
-// fresher set.
-fn Planner.keep_other_plans(edit self) {
+// fresher set. Returns the plans that the search gave up on.
+fn Planner.keep_other_plans(edit self) -> List<Size> {
+  var undecided = List<Size>()
   for at, plan in @weekend.plans {
-    if not plan.is_protected and @ask(@granted.with_plan(at, plan.stints)) is :granted {
-      @freshen_plan(at)
+    if plan.is_protected { continue }
+    match @ask(@granted.with_plan(at, plan.stints)) {
+      :granted => @freshen_plan(at)
+      :impossible => {}
+      :gave_up => undecided.push(at)
     }
   }
+
+  undecided
 }

@@ -82,6 +82,7 @@ fn change(set: SetHistory, start: Condition, end: Condition) -> Row {
 }
 
 fn plan_row(plan: RacePlan) -> Row {
+  if plan.search_gave_up { return [plan.name, "search gave up"] }
   stints = plan.stints else return [plan.name, "no tires"]
   sets = stints.map(stint => "{stint.set} ({freshness(stint.start)})")
   [plan.name, if plan.is_protected { "protected" } else { "possible" }, sets.join(", ")]

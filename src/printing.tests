@@ -11,7 +11,10 @@ test "a spare set, a plan without tires and a search that gave up are all shown"
       },
     ],
     hand_backs: [],
-    race_plans: [RacePlan { name: "B", is_protected: false, stints: none }],
+    race_plans: [
+      RacePlan { name: "B", is_protected: false, stints: none },
+      RacePlan { name: "C", is_protected: false, stints: none, search_gave_up: true },
+    ],
     dropped: [],
     is_exhaustive: false,
   }
@@ -24,8 +27,9 @@ test "a spare set, a plan without tires and a search that gave up are all shown"
     Hand-backs: none
 
     Race plans
-    Plan  Status    Stints
+    Plan  Status          Stints
     B     no tires
+    C     search gave up
 
     Dropped runs: none
 

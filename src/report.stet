@@ -27,8 +27,15 @@ pub data SetHistory {
 pub data Outing { session: Text, run: Text, choice: Size = 0, start: Condition, end: Condition }
 pub data HandBack { after_session: Text, sets: List<Text> }
 
-// `stints` is none if the plan has no tires, which only happens to one that isn't protected.
-pub data RacePlan { name: Text, is_protected: Bool, stints: List<Stint>? }
+// `stints` is none if the plan got no tires, which only happens to one that isn't protected. Then
+// it can't have any beside what outranks it, unless `search_gave_up` before it found some.
+pub data RacePlan {
+  name: Text,
+  is_protected: Bool,
+  stints: List<Stint>?,
+  search_gave_up: Bool = false,
+}
+
 pub data Stint { set: Text, start: Condition, end: Condition }
 
 // A run that has fallbacks and missed its first choice. `tried` starts with that choice, and goes
@@ -47,7 +54,7 @@ pub fn of(outcome: Outcome) -> Report {
   Report {
     sets: List.filled_by(made.weekend.sets.size, set => history(made, set)),
     hand_backs: List.filled_by(made.weekend.hand_backs.size, at => hand_back(made, at)),
-    race_plans: List.filled_by(made.weekend.plans.size, plan => race_plan(made, plan)),
+    race_plans: List.filled_by(made.weekend.plans.size, plan => race_plan(outcome, plan)),
     fallbacks: fallback_runs(outcome),
     dropped: dropped_runs(outcome),
     is_exhaustive: outcome.is_exhaustive,
@@ -110,14 +117,16 @@ fn hand_back(made: Allocation, at: Size) -> HandBack {
   HandBack { after_session: session_of_hand_back(made, at), sets }
 }
 
-fn race_plan(made: Allocation, at: Size) -> RacePlan {
-  claim result.shows(made, at)
+fn race_plan(outcome: Outcome, at: Size) -> RacePlan {
+  claim result.shows(outcome, at)
 
+  made = outcome.allocation
   plan = made.weekend.plans[at]
   stints = made.assignment.stint_sets[at].map(
     sets => List.filled_by(sets.size, each => stint(made, sets[each], plan.stints[each]))
   )
-  RacePlan { name: plan.name, is_protected: plan.is_protected, stints }
+  search_gave_up = outcome.undecided_plans.has(at)
+  RacePlan { name: plan.name, is_protected: plan.is_protected, stints, search_gave_up }
 }
 
 fn stint(made: Allocation, set: Size, need: Need) -> Stint {
@@ -205,7 +214,7 @@ internal spec fn Report.shows(self, outcome: Outcome) -> Bool {
     and @race_plans.size == made.weekend.plans.size
     and every at, set in @sets { set.shows(made, at) }
     and every at, due in @hand_backs { due.shows(made, at) }
-    and every at, plan in @race_plans { plan.shows(made, at) }
+    and every at, plan in @race_plans { plan.shows(outcome, at) }
     and shows_fallbacks(@fallbacks, outcome)
     and shows_drops(@dropped, outcome)
     and @is_exhaustive == outcome.is_exhaustive
@@ -244,9 +253,11 @@ internal spec fn HandBack.shows(self, made: Allocation, at: Size) -> Bool {
     and every each, name in @sets { name == made.weekend.sets[sets[each]].name }
 }
 
-internal spec fn RacePlan.shows(self, made: Allocation, at: Int) -> Bool {
+internal spec fn RacePlan.shows(self, outcome: Outcome, at: Size) -> Bool {
+  made = outcome.allocation
   plan = made.weekend.plans.get(at) else return false
   if @name != plan.name or @is_protected != plan.is_protected { return false }
+  if @search_gave_up != outcome.undecided_plans.has(at) { return false }
   sets = made.assignment.stint_sets[at] else return @stints is none
   @stints is some(stints)
     and stints.size == sets.size

@@ -137,9 +137,9 @@ def drive_sessions(sessions, sets, report):
 
 def race(plan, sets, printed):
     """Returns the row that the plan should have. Only one plan is raced, so no set changes."""
-    if printed[1] == "no tires":
+    if printed[1] in ("no tires", "search gave up"):
         check(not plan["protected"], f"{plan['name']} is protected, and has no tires")
-        return [plan["name"], "no tires"]
+        return [plan["name"], printed[1]]
 
     used = [sets[label.rsplit(" (", 1)[0]] for label in printed[2].split(", ")]
     check(len(set(used)) == len(used) == len(plan["stints"]), f"{plan['name']} lacks a set")
