@@ -304,6 +304,78 @@ test "a plan that has tires never reads no tires, however soon the search gives 
   expect rows.has("search gave up")
 }
 
+// Expects the best answer, in which the grand prix drops just the two runs that it always has.
+fn check_usual_drops(entered: Request) -> Report {
+  shown = allocate(entered)
+  _ = act_out(entered, shown)
+  expect shown.is_exhaustive
+  reason: Refusal = :would_break_plan("two-stop")
+  expect shown.dropped.map(run => (run.run, run.reason))
+    == [("hard long run", reason), ("Q3 banker", reason)]
+  shown
+}
+
+fn start_wear(shown: Report, run: Str) -> Percent? {
+  starts(shown).first_where(start => start.1 == run).map(start => start.2)
+}
+
+fn safety_car_soft(shown: Report) -> (Text, Percent) {
+  stints = shown.race_plans[2].stints else panic("the plan has no tires")
+  (stints[2].set, stints[2].start.wear)
+}
+
+test "softs that last longer cost the grand prix no run, and change nobody's wear" {
+  example = Request.from_json(grand_prix)
+  var entered = with_soft_limits([22, 23, 24, 25, 26, 27, 28, 29])
+  expect act_out(entered, check_usual_drops(entered)) == act_out(example, allocate(example))
+
+  for edit held in entered.sessions {
+    for edit run in held.runs { run.required = run.name is not "hard long run" | "Q3 banker" }
+  }
+
+  _ = check_usual_drops(entered)
+}
+
+test "nor do three more softs, each with one more run in qualifying" {
+  var entered = with_soft_limits([22, 23, 24, 25, 26, 27, 28, 29])
+  q3 = copy entered.sessions[3].runs[4]
+  for at in 0..3 {
+    entered.sets.insert(8 + at, TireSet { name: "S{9 + at}", compound: "soft", lap_limit: 30 + at })
+    entered.sessions[3].runs.push(Run { ..q3, name: "Q{4 + at}" })
+  }
+
+  shown = check_usual_drops(entered)
+  expect ["Q4", "Q5", "Q6"].all(run => start_wear(shown, run) == 0)
+  expect safety_car_soft(shown).1 == 15
+}
+
+test "nor do softs that were scrubbed, and differ a little in wear" {
+  var entered = Request.from_json(grand_prix)
+  for at in 0..8 {
+    entered.sets[at].laps_done = 1
+    entered.sets[at].wear = Percent.units(2000 + 100 * at)
+  }
+
+  for edit held in entered.sessions {
+    for edit run in held.runs {
+      if run.new { run = Run { ..run, new: false, max_start_wear: 5 } }
+    }
+  }
+
+  shown = check_usual_drops(entered)
+  runs: List<Text> = ["Q1", "Q2", "Q3", "Q2 banker", "second quali sim", "warm-up"]
+  expect runs.map(run => start_wear(shown, run)) == [2, 2.1, 2.2, 2.3, 2.7, 22.7]
+  expect safety_car_soft(shown) == ("S1", 17)
+}
+
+test "nor do they cost it a plan, unless that can't have tires" {
+  var entered = with_soft_limits([22, 22, 22, 23, 24, 25, 26, 27])
+  expect safety_car_soft(check_usual_drops(entered)).1 == 15
+
+  entered.race_plans[2].stints[2].laps = 30
+  expect safety_car_row(check_usual_drops(entered)) == "no tires"
+}
+
 // Lists a weekend's choices, reasons and starting wears, or its error, and none of its sets.
 fn decisions(entered: Request) -> Text {
   shown = allocate(entered) catch Impossible(why) { return "{why}" }
