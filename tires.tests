@@ -1,7 +1,10 @@
 import codec
 import sha256
 import ./src/acting { act_out, reasons_given }
-import ./src/drawing { light_request, random_request, with_fallbacks, with_named_sets }
+import ./src/drawing {
+  light_request, random_request, with_fallbacks, with_named_sets, with_own_limits,
+  with_scrubbed_sets,
+}
 import ./src/printing
 import ./src/samples { fallback, falling_back, race_plan, sample_request, session, soft_run, stint }
 
@@ -181,6 +184,20 @@ test "nor on a grand prix whose choices name sets, with or without fallbacks" {
   for seed in 0..100 {
     drawn = with_fallbacks(entered, :real, (0, most_fallbacks), 0.0, u64(seed))
     expect check_is_decided(with_named_sets(drawn, share, u64(seed)))
+  }
+}
+
+test "nor on a grand prix whose sets differ in lap limit or wear" {
+  set_time_limit(120s)
+  (has_own_limits, is_scrubbed) = each((true, false), (false, true), (true, true))
+  example = Request.from_json(grand_prix)
+  for at in 0..60 {
+    seed = u64(at)
+    var entered = with_fallbacks(example, :real, (0, at % 3), 0.0, seed)
+    if at % 5 == 0 { entered = with_named_sets(entered, 0.1, seed) }
+    if has_own_limits { entered = with_own_limits(entered, seed) }
+    if is_scrubbed { entered = with_scrubbed_sets(entered, seed) }
+    expect check_is_decided(entered)
   }
 }
 

@@ -99,6 +99,38 @@ pub fn with_named_sets(take entered: Request, share: F64, seed: u64) -> Request 
   entered
 }
 
+// Gives each set a lap limit that's within four laps of its compound's.
+pub fn with_own_limits(take entered: Request, seed: u64) -> Request {
+  var rng = random.new(seed +% 0x11a1)
+  limits = Map.of(entered.compounds, compound => (compound.name, compound.lap_limit))
+  for edit set in entered.sets { set.lap_limit = limits[set.compound] + rng.between(-4, 4) }
+  entered
+}
+
+// Has four sets in five arrive with a lap done and 1% to 4% wear. Those will do in place of new ones.
+pub fn with_scrubbed_sets(take entered: Request, seed: u64) -> Request {
+  var rng = random.new(seed +% 0x5c2b)
+  for edit set in entered.sets {
+    if not rng.chance(0.8) { continue }
+    set.laps_done = 1
+    set.wear = Percent.units(100 * rng.between(10, 40))
+  }
+
+  for edit session in entered.sessions {
+    for edit run in session.runs {
+      if run.new { run = Run { ..run, new: false, max_start_wear: 5 } }
+    }
+  }
+
+  for edit plan in entered.race_plans {
+    for edit stint in plan.stints {
+      if stint.new { stint = Stint { ..stint, new: false, max_start_wear: 5 } }
+    }
+  }
+
+  entered
+}
+
 fn named_set(sets: [TireSet], compound: Str, share: F64, edit rng: random.Rng) -> Name? {
   if not rng.chance(share) { return none }
   rng.choice(sets.filter(set => set.compound == compound))?.name
