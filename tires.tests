@@ -393,6 +393,51 @@ test "nor do they cost it a plan, unless that can't have tires" {
   expect safety_car_row(check_usual_drops(entered)) == "no tires"
 }
 
+// A weekend of one compound, whose sets arrive with these laps done, and one protected plan.
+fn endurance(
+  take slick: Compound,
+  laps_done: [LapsDone],
+  take sessions: List<Session>,
+  stints: [Laps],
+) -> Request {
+  sets = List.filled_by(laps_done.size, at => TireSet {
+    name: "T{at + 1}",
+    compound: slick.name,
+    laps_done: laps_done[at],
+  })
+
+  race_plans: List<RacePlan> = [race_plan("A", stints.map(laps => stint(slick.name, laps)))]
+  Request { compounds: [slick], sets, sessions, race_plans }
+}
+
+test "a plan of 13 stints gets its tires beside three runs" {
+  pushes = ["Q1", "Q2"].map(name => soft_run(name, 1, 3, new: true, required: true))
+  long_run = soft_run("long run", 2, 12, required: each(true, false))
+  entered = endurance(
+    Compound { name: "soft", lap_limit: 45, wear_per_lap: 2 },
+    [0, 0, 0, 0, 0, 2, 5, 6, 7, 8, 9, 1, 3, 4, 10],
+    [session("FP1", [], hand_back: 2), session("FP2", [long_run]), session("Q", pushes)],
+    [34, 31, 33, 32, 31, 31, 30, 34, 30, 29, 28, 27, 26],
+  )
+
+  shown = allocate(entered)
+  expect shown.is_exhaustive
+  expect shown.hand_backs == [HandedBack { after_session: "FP1", sets: ["T11", "T15"] }]
+  expect shown.sets[8].outings.map(outing => (outing.run, outing.start.laps, outing.end.laps))
+    == [("long run", 7, 19)]
+  expect act_out(entered, shown).plan_wear == [[0, 0, 0, 2, 4, 6, 6, 6, 8, 10, 12, 16, 38]]
+}
+
+test "a plan of 12 stints is impossible on 11 sets" {
+  entered = endurance(
+    Compound { name: "soft", lap_limit: 60, wear_per_lap: 1 },
+    List.filled_by(12, at => LapsDone(at)),
+    [session("FP1", [], hand_back: 1)],
+    List.filled_by(12, at => Laps(20 + at)),
+  )
+  expect allocate(entered) fails Impossible.protected_plan("A")
+}
+
 // Lists a weekend's choices, reasons and starting wears, or its error, and none of its sets.
 fn decisions(entered: Request) -> Text {
   shown = allocate(entered) catch Impossible(why) { return "{why}" }
