@@ -2,8 +2,8 @@ import codec
 import sha256
 import ./src/acting { act_out, reasons_given }
 import ./src/drawing {
-  light_request, random_request, with_fallbacks, with_named_sets, with_own_limits,
-  with_scrubbed_sets,
+  endurance_request, light_request, random_request, with_fallbacks, with_named_sets,
+  with_own_limits, with_scrubbed_sets,
 }
 import ./src/printing
 import ./src/samples { fallback, falling_back, race_plan, sample_request, session, soft_run, stint }
@@ -199,6 +199,17 @@ test "nor on a grand prix whose sets differ in lap limit or wear" {
     if is_scrubbed { entered = with_scrubbed_sets(entered, seed) }
     expect check_is_decided(entered)
   }
+}
+
+test "nor on a weekend with a few runs and one or two long plans" {
+  set_time_limit(120s)
+  (plan_count, count): (Size, Size) = each((1, 100), (2, 40))
+  is_possible = List.filled_by(count, at => {
+    entered = endurance_request(plan_count, u64(at))
+    check_is_decided(if at % 2 == 0 { entered } else { with_own_limits(entered, u64(at)) })
+  })
+
+  expect count / 2 <= is_possible.count(each => each) <= count * 9 / 10
 }
 
 test "nor when each of eight sets is named, and nine runs before that want a new one" {

@@ -60,6 +60,47 @@ pub fn light_request(compound_count: Size, session_count: Size, seed: u64) -> Re
   Request { compounds, sets, sessions, race_plans }
 }
 
+// An endurance weekend has a few runs, and 14 to 20 sets of one compound, most of which differ in
+// wear. Each plan takes nearly all that the hand-backs leave, or one more.
+pub fn endurance_request(plan_count: Size, seed: u64) -> Request {
+  var rng = random.new(seed)
+  sets = List.filled_by(rng.between(14, 20), at => TireSet {
+    name: "set {at}",
+    compound: "slick",
+    laps_done: max(0, rng.between(-4, 10)),
+  })
+
+  var sessions = List.filled_by(3, at => Session {
+    name: "session {at}",
+    hand_backs: [HandBack { count: rng.between(0, 2 - at) }],
+  })
+
+  for at in 0..rng.between(2, 7) {
+    is_push = rng.chance(0.35)
+    sessions[if is_push { 2 } else { rng.below(2) }].runs.push(Run {
+      name: "run {at}",
+      rank: rng.between(1, 4),
+      required: rng.chance(0.15),
+      compound: "slick",
+      laps: if is_push { 3 } else { rng.between(5, 18) },
+      new: is_push,
+    })
+  }
+
+  kept = sets.size - sessions.sum(session => session.hand_backs[0].count)
+  race_plans = List.filled_by(plan_count, at => RacePlan {
+    name: "plan {at}",
+    protected: at == 0 or rng.chance(0.5),
+    stints: List.filled_by(
+      kept + rng.between(-2, 1),
+      _ => Stint { compound: "slick", laps: rng.between(24, 35) },
+    ),
+  })
+
+  compounds: List<Compound> = [Compound { name: "slick", lap_limit: 45, wear_per_lap: 2 }]
+  Request { compounds, sets, sessions, race_plans }
+}
+
 // Gives each run a number of fallbacks from the range, and makes some more of the runs required.
 pub fn with_fallbacks(
   take entered: Request,
