@@ -7,6 +7,7 @@ pub type Kind = run | stint(plan: Size) | hand_back
 
 // A set's duties are done in the order of their times.
 pub data Duty {
+  id: Size = 0,  // Its position in the list.
   kind: Kind,
   job: Size? = none,  // Its position among the jobs, unless it's a hand-back.
   time: Int,
@@ -28,10 +29,12 @@ pub fn list(jobs: [Job], due_times: [Size]) -> List<Duty> {
   }
 
   // An early hand-back leaves a set the least to do, and so does a late run.
-  duties.sorted_by(duty => {
+  duties.sort_by(duty => {
     urgency = if duty.kind is :hand_back { duty.time } else { -duty.time }
     (duty.set is none, duty.max_start_wear, -duty.laps, urgency)
   })
+
+  List.filled_by(duties.size, id => Duty { ..duties[id], id })
 }
 
 fn duty_of(kind: Kind, job: Size, time: Int, need: Need) -> Duty {

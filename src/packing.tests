@@ -1,4 +1,5 @@
 import random
+import ./filling
 import ./request { Laps, Wear }
 
 fn new_sets(count: Size) -> List<TireSet> {
@@ -110,11 +111,31 @@ fn random_need(edit rng: random.Rng) -> Need {
   made
 }
 
-// Returns whether the jobs could be packed.
+// Expects that the loads have each job once, can be carried, and leave enough sets to hand back.
+fn check_loads(loads: [Load], sets: [TireSet], jobs: [Job], due_times: [Size]) {
+  placed = loads.flat_map(load => load)
+  expect placed.size == jobs.size and jobs.all(job => placed.has(job))
+  for at, load in loads {
+    expect load.map(job => job.time()).is_sorted() and can_carry(sets[at], load)
+    expect every slot, job in load { not load[..slot].any(other => clash(job, other)) }
+  }
+
+  expect hands_back_plainly(loads, due_times)
+}
+
+fn check_filling(sets: [TireSet], jobs: [Job], due_times: [Size], expected: Bool) {
+  var budget = Budget { dead_ends: 1_000_000 }
+  found = filling.pack(sets, jobs, due_times, edit budget)
+  expect (found is not none) == expected
+  if found is some(loads) { check_loads(loads, sets, jobs, due_times) }
+}
+
+// Tries both searches, and returns whether the jobs could be packed.
 fn compare_with_plain(sets: [TireSet], jobs: [Job], due_times: [Size] = []) -> Bool {
   var budget = Budget { dead_ends: 1_000_000 }, loads = List.filled(sets.size, Load())
   expected = packs_plainly(sets, edit loads, jobs, due_times)
   expect (pack(sets, jobs, due_times, edit budget) is not none) == expected
+  check_filling(sets, jobs, due_times, expected)
   expected
 }
 
@@ -176,6 +197,32 @@ test "nor do they when several plans have equal stints, on sets that last longer
   }
 
   expect 250 <= packed <= 750
+}
+
+// These are too large for the plain search.
+test "the two searches agree on six sets that differ, with one or two long plans" {
+  set_time_limit(120s)
+  var rng = random.new(4), packed = 0
+  for _ in 0..600 {
+    var sets = new_sets(6)
+    for edit set in sets {
+      if rng.chance(0.5) { set.lap_limit = rng.between(14, 22) }
+      if rng.chance(0.4) { set.wear = request.Percent.units(4000 * rng.between(1, 5)) }
+    }
+
+    var jobs = List.filled_by(rng.between(8, 11), time => Job.run(time, random_need(edit rng)))
+    due_times = List.filled_by(rng.between(0, 2), _ => Size(rng.between(1, jobs.size))).sorted()
+    for plan in 0..rng.between(1, 2) {
+      for at in 0..rng.between(3, 5) { jobs.push(:stint(plan, at, random_need(edit rng))) }
+    }
+
+    var budget = Budget { dead_ends: 1_000_000 }
+    expected = pack(sets, jobs, due_times, edit budget) is not none
+    check_filling(sets, jobs, due_times, expected)
+    if expected { packed += 1 }
+  }
+
+  expect 150 <= packed <= 450
 }
 
 test "equal runs are alike, unless a picky run or a hand-back comes between them" {
