@@ -361,7 +361,10 @@ test "softs that last longer cost the grand prix no run, and change nobody's wea
     for edit run in held.runs { run.required = run.name is not "hard long run" | "Q3 banker" }
   }
 
-  _ = check_usual_drops(entered)
+  // Eight required runs now take all of the new softs, so "Q3 banker" is simply outranked.
+  expect check_is_decided(entered)
+  expect allocate(entered).dropped.map(run => (run.run, run.reason))
+    == [("hard long run", :would_break_plan("two-stop")), ("Q3 banker", :outranked)]
 }
 
 test "nor do three more softs, each with one more run in qualifying" {

@@ -91,10 +91,10 @@ pub fn endurance_request(plan_count: Size, seed: u64) -> Request {
   race_plans = List.filled_by(plan_count, at => RacePlan {
     name: "plan {at}",
     protected: at == 0 or rng.chance(0.5),
-    stints: List.filled_by(
-      kept + rng.between(-2, 1),
-      _ => Stint { compound: "slick", laps: rng.between(24, 35) },
-    ),
+    stints: List.filled_by(kept + rng.between(-2, 1), _ => Stint {
+      compound: "slick",
+      laps: rng.between(24, 35),
+    }),
   })
 
   compounds: List<Compound> = [Compound { name: "slick", lap_limit: 45, wear_per_lap: 2 }]
@@ -148,7 +148,8 @@ pub fn with_own_limits(take entered: Request, seed: u64) -> Request {
   entered
 }
 
-// Has four sets in five arrive with a lap done and 1% to 4% wear. Those will do in place of new ones.
+// Has four sets in five arrive with a lap done and 1% to 4% wear. Those will do in place of new
+// ones.
 pub fn with_scrubbed_sets(take entered: Request, seed: u64) -> Request {
   var rng = random.new(seed +% 0x5c2b)
   for edit set in entered.sets {

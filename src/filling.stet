@@ -85,9 +85,8 @@ fn Search.fill(
     if not @rivals_have_sets(first_sets) { return false }
 
     fuller = with_added(load, @duties[id])
-    if @fill(set, fuller, @after_placing(id, set, fuller, first_sets), refuted, edit budget) {
-      return true
-    }
+    narrowed = @after_placing(id, set, fuller, copy first_sets)
+    if @fill(set, fuller, narrowed, copy refuted, edit budget) { return true }
 
     budget.spend()
     refuted.push(id)
@@ -144,10 +143,7 @@ fn Search.close_alike(self, failed: Size, next_set: Size, edit first_sets: First
 fn Search.next_unlike(self, set: Size) -> Size {
   tread = @treads[set]
   if is_named(tread, @duties) { return set + 1 }
-  @treads
-      .find_last_where(other => other.laps_left == tread.laps_left and other.wear == tread.wear)
-      .map(last => last + 1)
-    else panic("a set is like itself")
+  set + @treads[set..].count(other => Tread { ..other, id: tread.id } == tread)
 }
 
 fn Search.stands_in(self, easy: Size, hard: Size) -> Bool {

@@ -6,6 +6,7 @@
 part mixing
 
 import ./allocation { Drive }
+import ./filling
 import ./hand_backs { Spare }
 import ./packing { Budget, GaveUp, Job, Load }
 import ./weekend { Need, TireSet, Weekend }
@@ -72,8 +73,29 @@ pub fn Fitter.new(take weekend: Weekend, max_dead_ends: Size) -> Fitter {
 }
 
 // The state of the search for one answer. The jobs, by compound, are those of the mix that's being
-// tried.
-type Question { jobs: List<List<Job>> = [], budget: Budget }
+// tried. Filling has a budget of its own, so that what it wastes doesn't make the rest give up.
+type Question { jobs: List<List<Job>> = [], budget: Budget, filling_budget: Budget }
+
+// Most packings take fewer dead ends than this.
+const first_try = 100
+
+// Packing job by job is best for many runs, and filling set by set for sets that differ and for
+// long plans. Neither can tell in advance, so they take turns.
+fn Question.pack(edit self, sets: [TireSet], compound: Size, due_times: [Size]) -> List<Load>? {
+  jobs = @jobs[compound]
+  if @budget.dead_ends <= first_try { return packing.pack(sets, jobs, due_times, edit @budget) }
+
+  var trial = Budget { dead_ends: first_try }
+  loads = packing.pack(sets, jobs, due_times, edit trial) catch GaveUp(_) {
+    filling.pack(sets, jobs, due_times, edit @filling_budget) catch GaveUp(_) {
+      // This starts again, so the first try isn't charged.
+      return packing.pack(sets, jobs, due_times, edit @budget)
+    }
+  }
+
+  @budget.dead_ends -= first_try - trial.dead_ends
+  loads
+}
 
 // `earlier` has the choices of a fit for similar demands, which are tried first.
 pub fn Fitter.fit(edit self, demands: Demands, earlier: [Drive?] = []) -> Answer {
@@ -191,7 +213,7 @@ fn Fitter.pack(edit self, edit question: Question, compound: Size, share: Share)
   edit stock = @stocks[compound]
   edit packings = stock.packings.get_or_insert(question.jobs[compound], Map())
   if packings.get(due_times) is some(known) { return known }
-  loads = packing.pack(stock.sets, question.jobs[compound], due_times, edit question.budget)
+  loads = question.pack(stock.sets, compound, due_times)
   packings[due_times] = loads
   loads
 }

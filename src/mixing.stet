@@ -13,7 +13,8 @@ type OpenRun {
 }
 
 fn Fitter.search(edit self, demands: Demands, earlier: [Drive?]) -> Fit? {
-  var question = Question { budget: Budget { dead_ends: @max_dead_ends } }
+  budget = Budget { dead_ends: @max_dead_ends }
+  var question = Question { budget, filling_budget: budget }
 
   // One more demand seldom spoils the mix that fitted before it.
   var mix: Mix = demands.runs.map(wishes => wishes.first())
