@@ -13,7 +13,15 @@ import ./weekend { TireSet, worn_out }
 // that has to go back.
 pub fn pack(sets: [TireSet], jobs: [Job], due_times: [Size], edit budget: Budget) -> List<Load>? {
   var search = Search.new(sets, duties.list(jobs, due_times))
-  if not search.fill_from(0, List.filled(search.duties.size, 0), edit budget) { return none }
+  everything: FirstSets = List.filled(search.duties.size, 0)
+  if not search.rivals_have_sets(everything) or not search.has_room(0, everything) { return none }
+
+  // Most duties fit almost anywhere, and a search would repeat each dead end for every way to place
+  // them. So a duty is only searched for once it has failed to fit around those that were.
+  while search.place_the_others() is some(misfit) {
+    search.core.push(misfit)
+    if not search.place_the_core(edit budget) { return none }
+  }
 
   sets.map(set => {
     at = search.treads.find_where(tread => tread.id == set.id) else panic("each set has a tread")
@@ -31,9 +39,10 @@ type Search {
   suits: List<List<Bool>>,        // By duty and then by set.
   could_share: List<List<Bool>>,  // By both duties.
   rivals: List<Rivals>,
-  // For each set, the lists of duties that are known to be too much for the sets from it on.
+  core: List<Size> = [],  // The duties that are searched for, in the order that they joined.
+  // For each set, parts of the core that are known to be too much for the sets from it on.
   too_much: List<Set<List<Size>>>,
-  loads: List<List<Duty>>,  // The answer, once there is one.
+  loads: List<List<Duty>>,
 }
 
 fn Search.new(sets: [TireSet], take all: List<Duty>) -> Search {
@@ -56,14 +65,42 @@ fn Search.new(sets: [TireSet], take all: List<Duty>) -> Search {
 
 fn is_named(tread: Tread, all: [Duty]) -> Bool { all.any(duty => duty.set == tread.id) }
 
+// Puts each duty that's outside the core on the most worn set that has room. Returns the first that
+// finds none.
+fn Search.place_the_others(edit self) -> Size? {
+  for duty in @duties {
+    if @core.has(duty.id) { continue }
+    set = @last_with_room(duty) else return duty.id
+    @loads[set] = with_added(@loads[set], duty)
+  }
+
+  none
+}
+
+fn Search.last_with_room(self, duty: Duty) -> Size? {
+  for set, tread in reverse @treads {
+    if tread.can_add(@loads[set], duty) { return set }
+  }
+
+  none
+}
+
+fn Search.place_the_core(edit self, edit budget: Budget) -> Bool {
+  var first_sets: FirstSets = List.filled(@duties.size, none)
+  for id in @core { first_sets[id] = 0 }
+  for edit load in @loads { load.clear() }
+  @fill_from(0, first_sets, edit budget)
+}
+
 // Fills this set and those after it. Returns false if they can't do all of the duties that are
 // left.
 fn Search.fill_from(edit self, set: Size, take first_sets: FirstSets, edit budget: Budget) -> Bool {
-  left = @duties.filter_map(duty => first_sets[duty.id].map(_ => duty.id))
+  left = @core.filter(id => first_sets[id] is not none)
   if left.is_empty() { return true }
-  if set == @treads.size or @too_much[set].has(left) or not @has_room(set, first_sets) {
-    return false
-  }
+  if set == @treads.size or not @has_room(set, first_sets) { return false }
+
+  // What was too much while the core was smaller still is.
+  if any count in 1..=left.size { @too_much[set].has(left[..count]) } { return false }
 
   if @fill(set, [], first_sets, [], edit budget) { return true }
   _ = @too_much[set].add(left)

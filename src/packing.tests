@@ -199,6 +199,19 @@ test "nor do they when several plans have equal stints, on sets that last longer
   expect 250 <= packed <= 750
 }
 
+test "filling doesn't try every way to race the plans that are in nobody's way" {
+  // Beside the first plan, each set has 17 laps for the runs, and no mix of them adds up to that.
+  var jobs = runs([9, 9, 6, 6, 4])
+  jobs.push(:stint(0, 0, need(3)))
+  jobs.push(:stint(0, 1, need(3)))
+  for plan in 1..20 {
+    jobs += [Job.stint(plan, 0, need(1, 76)), Job.stint(plan, 1, need(2))]
+  }
+
+  var budget = Budget { dead_ends: 200 }
+  expect filling.pack(new_sets(2), jobs, [], edit budget) is none
+}
+
 // These are too large for the plain search.
 test "the two searches agree on six sets that differ, with one or two long plans" {
   set_time_limit(120s)
