@@ -37,7 +37,7 @@
 - If the search gives up on a choice, the run's next choice still gets its turn. There's no
   allocation for that reason only if it can't find a required run any choice.
 - `--max-dead-ends` is for each question, and for each of the two ways to search. The second way is
-  only tried at a limit above 100.
+  only tried at a limit above 100, and gives up twice as soon for each run past 20 on a compound.
 - When fresh tires are shared, a run counts at the rank of the choice that it got.
 - The Fallbacks table has each choice that was tried, for a run that has fallbacks and missed its
   first. A dropped run is listed once, with its first choice's rank and reason.

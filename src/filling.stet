@@ -19,6 +19,7 @@ pub fn pack(sets: [TireSet], jobs: [Job], due_times: [Size], edit budget: Budget
   // Most duties fit almost anywhere, and a search would repeat each dead end for every way to place
   // them. So a duty is only searched for once it has failed to fit around those that were.
   while search.place_the_others() is some(misfit) {
+    budget.spend(search.dead_end_cost)
     search.core.push(misfit)
     if not search.place_the_core(edit budget) { return none }
   }
@@ -43,6 +44,7 @@ type Search {
   // For each set, parts of the core that are known to be too much for the sets from it on.
   too_much: List<Set<List<Size>>>,
   loads: List<List<Duty>>,
+  dead_end_cost: Size,
 }
 
 fn Search.new(sets: [TireSet], take all: List<Duty>) -> Search {
@@ -57,10 +59,20 @@ fn Search.new(sets: [TireSet], take all: List<Duty>) -> Search {
     rivals: rivals.groups(could_share, sets.size),
     too_much: List.filled(sets.size, Set()),
     loads: List.filled(sets.size, []),
+    dead_end_cost: dead_end_cost(all),
     treads,
     duties: all,
     could_share,
   }
+}
+
+const many_runs = 20
+
+// Each run may double the work, and with many, a search that isn't quick seldom ends. So each run
+// past those doubles the cost of a dead end, as far as a Size allows.
+fn dead_end_cost(all: [Duty]) -> Size {
+  excess = all.count(duty => duty.kind is :run) - many_runs
+  2.pow(excess.clamp(0, 56))
 }
 
 fn is_named(tread: Tread, all: [Duty]) -> Bool { all.any(duty => duty.set == tread.id) }
@@ -125,7 +137,7 @@ fn Search.fill(
     narrowed = @after_placing(id, set, fuller, copy first_sets)
     if @fill(set, fuller, narrowed, copy refuted, edit budget) { return true }
 
-    budget.spend()
+    budget.spend(@dead_end_cost)
     refuted.push(id)
     @close_alike(id, if load.is_empty() { @next_unlike(set) } else { set + 1 }, edit first_sets)
   }

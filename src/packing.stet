@@ -17,9 +17,9 @@ pub data GaveUp {}
 // How many more dead ends a search may meet before it gives up.
 pub data Budget { dead_ends: Size }
 
-pub fn Budget.spend(edit self) {
-  if @dead_ends == 0 { fail GaveUp {} }
-  @dead_ends -= 1
+pub fn Budget.spend(edit self, count: Size = 1) {
+  if @dead_ends < count { fail GaveUp {} }
+  @dead_ends -= count
 }
 
 // Returns each set's load, or none if the jobs can't all be done. There's a due time for each set
@@ -45,8 +45,7 @@ pub fn pack(sets: [TireSet], jobs: [Job], due_times: [Size], edit budget: Budget
   for set in 0..sets.size { search.close_misfits(set) }
   search.close_owed_sets()
 
-  // Rivals aren't counted unless a set is named. That would change where the search gives up, and
-  // a request that names none has to keep its answer.
+  // Rivals aren't counted unless a set is named, since that's slow with hundreds of runs on a set.
   if jobs.any(job => job.need().set is not none) {
     if not search.place_named_runs() or not search.has_sets_for_rivals() { return none }
   }

@@ -212,6 +212,14 @@ test "filling doesn't try every way to race the plans that are in nobody's way" 
   expect filling.pack(new_sets(2), jobs, [], edit budget) is none
 }
 
+test "filling gives up sooner on many runs" {
+  sets = new_sets(20)
+  var budget = Budget { dead_ends: 1000 }
+  tight = List.filled_by(18, at => Laps([9, 6, 5][at % 3]))
+  expect filling.pack(sets[..6], runs(tight), [], edit budget) is not none
+  expect filling.pack(sets[..12], runs(tight + tight), [], edit budget) fails GaveUp {}
+}
+
 // These are too large for the plain search.
 test "the two searches agree on six sets that differ, with one or two long plans" {
   set_time_limit(120s)
