@@ -90,6 +90,14 @@ test "a set that's named in code is used, or else is named in the reason" {
     == [ChoiceResult.refused(Refusal.named_set_unsuitable("S1")), ChoiceResult.driven("S2")]
 }
 
+test "a plan that can't have tires is told from one that the search gave up on" {
+  var entered = weekend("S2", 2, 5)
+  entered.race_plans[0].protected = false
+  plan = PlanTires { name: "A", is_protected: false, stints: none }
+  expect tires.allocate(entered).race_plans == [plan]
+  expect tires.allocate(entered, 0).race_plans == [PlanTires { ..plan, search_gave_up: true }]
+}
+
 test "each failure can be caught by its type" {
   expect verdict(weekend("S1", 1, 5)) == "invalid"
   expect verdict(weekend("S2", 2, 5)) == "impossible"
