@@ -77,12 +77,15 @@ pub fn Fitter.new(take weekend: Weekend, max_dead_ends: Size) -> Fitter {
 type Question { jobs: List<List<Job>> = [], budget: Budget, filling_budget: Budget }
 
 // Most packings take fewer dead ends than this.
-const first_try = 100
+const few_dead_ends = 100
 
 // Packing job by job is best for many runs, and filling set by set for sets that differ and for
 // long plans. Neither can tell in advance, so they take turns.
 fn Question.pack(edit self, sets: [TireSet], compound: Size, due_times: [Size]) -> List<Load>? {
   jobs = @jobs[compound]
+
+  // Backing out of one dead end may cost one for each job.
+  first_try: Size = max(few_dead_ends, jobs.size)
   if @budget.dead_ends <= first_try { return packing.pack(sets, jobs, due_times, edit @budget) }
 
   var trial = Budget { dead_ends: first_try }
