@@ -114,37 +114,32 @@ A plan that isn't protected reads `possible` if it got tires, and `no tires` if 
 beside what outranks it. If the search gave up before it found some, the plan reads `search gave up`,
 with no stints.
 
-What makes it hard is many runs on one compound. On generated weekends, with half of the sets used,
-or all of them where there's one compound:
+### Where the search still gives up
 
-| Sets | Compounds | Runs | Gave up on something | Dropped a run for that | Slowest |
-|-|-|-|-|-|-|
-| 13 | 3 | 30 | 0 of 200 | 0 | 0.2 s |
-| 13 | 3 | 60 | 26 of 200 | 7 | 2 s |
-| 13 | 1 | 24 | 2 of 80 | 0 | 1 s |
-| 13 | 1 | 30 | 42 of 80 | 7 | 7 s |
-| 100 | 3 | 150 | 4 of 4 | 0 | 17 s |
+There are two searches. One [places a job at a time](src/packing.stet), and where that's slow, another
+[fills a set at a time](src/filling.stet), which suits sets that differ and long plans. Each has the
+limit to itself. What's still hard is many runs on one compound: from about 20, or from about eight
+beside a plan that takes nearly every set. These figures are for drawn weekends at the default limit.
 
-These have the grand prix example's sets, some of them used, and its hand-backs and plans. Every run
-has two drawn fallbacks, and all of qualifying is required. Those that have no allocation aren't counted.
+| Weekend | Runs | Gave up on something | Lost a choice for that | Slowest |
+|-|-|-|-|-|
+| The grand prix example, on sets that differ in lap limit or wear. Half have fallbacks, and a quarter name sets | 18 | 0 of 4,000 | 0 | 0.1 s |
+| The same on sets that differ in both, with 2 to 12 more plans | 18 | 0 of 1,000 | 0 | 0.2 s |
+| Or with 2 to 6 more softs, each with a run in qualifying | 20 to 24 | 1 of 1,000 | 0 | 0.5 s |
+| Or with more runs, and two fallbacks on each | 27 to 30 | 2 of 300 | 1 | 0.4 s |
+| 14 to 20 sets of one compound, and one long plan | 2 to 7 | 0 of 7,000 | 0 | 0.3 s |
+| The same | 8 to 14 | 25 of 1,500 | 0 | 3.4 s |
+| With two long plans | 2 to 6 | 0 of 1,000 | 0 | 0.2 s |
+| The same | 8 to 14 | 7 of 300 | 0 | 7 s |
+| With four long plans | 2 to 6 | 1 of 300 | 0 | 11 s |
+| 40 to 60 sets, and one long plan | 2 to 6 | 0 of 150 | 0 | 1.5 s |
+| 13 sets of three compounds, half of them used | 60 | 6 of 120 | 1 | 1.6 s |
+| 13 used sets of one compound | 24 | 17 of 80 | 1 | 4.2 s |
+| The same | 30 | 41 of 48 | 12 | 4.7 s |
+| 100 sets of three compounds, half of them used | 150 | 3 of 4 | 0 | 16 s |
 
-| Runs | Practice on softs | Gave up on something | Slowest |
-|-|-|-|-|
-| The example's 18 | | 0 of 1,767 | 0.01 s |
-| 30, with 6 to 12 in qualifying | Half, of up to 16 laps | 0 of 2,937 | 0.03 s |
-| 24, with 6 in qualifying | 5 in 7, of up to 10 laps | 2 of 788 | 0.3 s |
-| 30, with 6 to 12 in qualifying | 5 in 7, of up to 10 laps | 30 of 2,364 | 1.1 s |
-
-These are like them, with or without fallbacks and used sets, and from 5% to 90% of their choices name
-a set. The last row's are built to be hard: short runs name the softs, usually seven or all eight,
-and 7 to 12 more runs, most of which want fresh tires, compete for them.
-
-| Runs | Practice on softs | Gave up on something | Slowest |
-|-|-|-|-|
-| The example's 18 | | 0 of 5,814 | 0.01 s |
-| 30, with 5 to 7 in qualifying | Half, of up to 16 laps | 0 of 3,994 | 0.1 s |
-| 30, with 5 to 7 in qualifying | 5 in 7, of up to 10 laps | 10 of 5,988 | 0.8 s |
-| Up to 26 | Built to be hard | 46 of 1,000, and 72 without the names | 0.3 s |
+Hundreds of runs, plans or stints are slow even when they all fit. It took about 2 s for 300 runs on
+one set, 5 to 15 s for the grand prix with 300 protected plans, and 17 s for a plan on 200 sets.
 
 ## As a library
 
@@ -221,14 +216,17 @@ terms of the request as it was entered and the report as it's returned.
 | A plan reads `no tires` only if it can't have any beside what outranks it | The same |
 | The same four hold at a real size | On 100 fixed weekends of 13 to 20 sets and 12 to 28 runs, 60 with up to 20 runs and two fallbacks on each, 120 of that size that name sets, and 100 with six runs and eight hand-backs, at the default limit. A plain search confirms that nothing which was refused would fit |
 | Used sets and hand-backs don't make the search give up | On 500 fixed weekends of six runs, 12 to 24 sets and up to 16 hand-backs |
-| Nor do two fallbacks on every run of the grand prix example, with all of qualifying required | On 300 fixed draws of the fallbacks. The times above were measured by hand |
+| Nor do two fallbacks on every run of the grand prix example, with all of qualifying required | On 300 fixed draws of the fallbacks. |
 | Nor does naming sets in the grand prix example | On 400 fixed draws, half of them with fallbacks |
+| Nor do its sets, if they differ in lap limit or wear | On 180 fixed draws, some with fallbacks and named sets |
+| Nor do one or two long plans, beside two to seven runs | On 140 fixed weekends of 14 to 20 sets |
+| Such weekends take under a second | By a script, on four of them. The figures above were measured by hand |
 | A weekend that an earlier version settled keeps its choices, reasons, starting wears and errors | Against a digest of that version's answers, for 400 fixed weekends |
 | The most worn free sets are handed back, and none that has no laps left is kept in place of a usable one | Against every other choice, on drawn weekends of up to 20 sets |
-| The packing's shortcuts lose no answer | Against a plain search, on 5,000 packings of three sets |
+| Neither search's shortcuts lose an answer | Against a plain search, on 5,000 packings of three sets, and against each other, on 600 of six sets |
 | The JSON is read, and the report printed, faithfully | By examples, and by scripts that act out what the built program prints for a grand prix and for 300 runs, with and without fallbacks and named sets. They need Python 3 |
 | Another project can use the library | By a script that adds it to a new one, and runs the program above |
 
 Larger weekends' reports are acted out, but nothing checks that they're the best, or that their
-reasons are true. The generated weekends' plans have three stints at most. With nine or more, the
-search can give up on a weekend that has only a few runs: see [REVIEWS.md](REVIEWS.md).
+reasons are true. That includes the drawn grands prix and the weekends with long plans. The weekends
+that are compared with the model seldom need the second search, so that's tested on its own.
