@@ -13,6 +13,38 @@ fn run_small_with(before: Str, after: Str, arguments: Str = "") -> CommandResult
   run_command(arguments, input: small.utf8_lossy().replace(before, after))
 }
 
+// Writes a set as JSON, with any further fields. One whose name starts with H is hard.
+fn set_json(name: Str, fields: Str = "") -> Text {
+  compound = if name.starts_with("H") { "hard" } else { "soft" }
+  "\{\"name\": \"{name}\", \"compound\": \"{compound}\"{fields}}"
+}
+
+// Writes a run of three laps on soft, with any further fields.
+fn run_json(name: Str, rank: Int, fields: Str = "") -> Text {
+  "\{\"name\": \"{name}\", \"rank\": {rank}, \"compound\": \"soft\", \"laps\": 3{fields}}"
+}
+
+fn session_json(name: Str, runs: [Text]) -> Text {
+  "\{\"name\": \"{name}\", \"runs\": [{runs.join(", ")}]}"
+}
+
+fn plan_json(name: Str, protected: Bool, stint: Str) -> Text {
+  "\{\"name\": \"{name}\", \"protected\": {protected}, \"stints\": [{stint}]}"
+}
+
+// Runs the command on a weekend of these parts. The sessions are on line 4, and the plans on
+// line 5.
+fn run_weekend(sets: [Text], sessions: [Text] = [], plans: [Text] = []) -> CommandResult {
+  input = """
+    \{"compounds": [\{"name": "soft", "lap_limit": 20, "wear_per_lap": 4},
+                   \{"name": "hard", "lap_limit": 40, "wear_per_lap": 2}],
+     "sets": [{sets.join(", ")}],
+     "sessions": [{sessions.join(", ")}],
+     "race_plans": [{plans.join(", ")}]}
+    """
+  run_command("", input: input)
+}
+
 fn failed(exit_code: u8, message: Str) -> CommandResult {
   CommandResult { exit_code, stderr: "tire-sets: {message}\n" }
 }
@@ -71,14 +103,7 @@ test "damaged input doesn't crash or hang the library" (position: u16, new_byte:
 
 // Runs a weekend with one soft set, and one run of rank 2 that has these further fields.
 fn run_one_with(fields: Str) -> CommandResult {
-  input = """
-    \{"compounds": [\{"name": "soft", "lap_limit": 20, "wear_per_lap": 4}],
-     "sets": [\{"name": "S1", "compound": "soft"}],
-     "sessions": [\{"name": "FP1", "runs": [
-       \{"name": "A", "rank": 2, "compound": "soft", "laps": 3{fields}}
-     ]}]}
-    """
-  run_command("", input: input)
+  run_weekend([set_json("S1")], [session_json("FP1", [run_json("A", 2, fields)])])
 }
 
 fn run_with_fallbacks(fallbacks: Str) -> CommandResult {
@@ -94,7 +119,7 @@ test "a bad fallback exits with 2, and an empty list changes nothing" with scena
 
     unknown_field = failed(
       2,
-      `"sessions[0].runs[0].fallbacks[0]": line 4: the name at column 106 isn't allowed here`,
+      `"sessions[0].runs[0].fallbacks[0]": line 4: the name at column 142 isn't allowed here`,
     )
     expect run_with_fallbacks(`{"compound": "soft", "laps": 3, "required": true}`) == unknown_field
     expect run_with_fallbacks(`{"compound": "soft", "laps": 3, "fallbacks": []}`) == unknown_field
@@ -112,16 +137,10 @@ test "a bad fallback exits with 2, and an empty list changes nothing" with scena
 
 // Q2 and Q3 both want the one new soft set, and Q3 would settle for it this worn.
 fn run_qualifying(max_start_wear: Str) -> CommandResult {
-  input = """
-    \{"compounds": [\{"name": "soft", "lap_limit": 20, "wear_per_lap": 4}],
-     "sets": [\{"name": "S1", "compound": "soft"}],
-     "sessions": [\{"name": "Quali", "runs": [
-       \{"name": "Q2", "rank": 1, "compound": "soft", "laps": 3, "new": true},
-       \{"name": "Q3", "rank": 2, "compound": "soft", "laps": 3, "new": true, "wear_per_lap": 5,
-        "fallbacks": [\{"compound": "soft", "laps": 3, "max_start_wear": {max_start_wear}}]}
-     ]}]}
-    """
-  run_command("", input: input)
+  fallback = `{"compound": "soft", "laps": 3, "max_start_wear": ` + max_start_wear + "}"
+  q2 = run_json("Q2", 1, `, "new": true`)
+  q3 = run_json("Q3", 2, `, "new": true, "wear_per_lap": 5, "fallbacks": [` + fallback + "]")
+  run_weekend([set_json("S1")], [session_json("Quali", [q2, q3])])
 }
 
 test "a run that falls back is shown with its fallback's laps and wear" with scenarios {
@@ -174,19 +193,10 @@ test "a run whose every choice is refused is dropped once" with scenarios {
 // Runs a weekend that has a soft set S1 and a hard set H1, one soft run, and a plan of one stint.
 // Each argument holds further fields.
 fn run_naming(of_run: Str = "", of_fallback: Str = "", of_stint: Str = "") -> CommandResult {
-  input = """
-    \{"compounds": [\{"name": "soft", "lap_limit": 20, "wear_per_lap": 4},
-                   \{"name": "hard", "lap_limit": 40, "wear_per_lap": 2}],
-     "sets": [\{"name": "S1", "compound": "soft"}, \{"name": "H1", "compound": "hard"}],
-     "sessions": [\{"name": "FP1", "runs": [
-       \{"name": "A", "rank": 1, "compound": "soft", "laps": 3{of_run},
-        "fallbacks": [\{"compound": "soft", "laps": 3{of_fallback}}]}
-     ]}],
-     "race_plans": [\{"name": "P", "protected": true, "stints": [
-       \{"compound": "soft", "laps": 3{of_stint}}
-     ]}]}
-    """
-  run_command("", input: input)
+  three_laps = `"compound": "soft", "laps": 3`
+  run = run_json("A", 1, "{of_run}, \"fallbacks\": [\{{three_laps}{of_fallback}}]")
+  plan = plan_json("P", true, "\{{three_laps}{of_stint}}")
+  run_weekend([set_json("S1"), set_json("H1")], [session_json("FP1", [run])], [plan])
 }
 
 test "naming an unknown set, or one of another compound, exits with 2" with scenarios {
@@ -208,20 +218,14 @@ test "a run and its fallback may name a set, but a stint may not" with scenarios
   with_tool(() => {
     expect run_naming(of_run: field, of_fallback: field).exit_code == 0
     expect run_naming(of_stint: field)
-      == failed(2, `"race_plans[0].stints[0]": line 9: the name at column 36 isn't allowed here`)
+      == failed(2, `"race_plans[0].stints[0]": line 5: the name at column 93 isn't allowed here`)
   })
 }
 
 // Run A asks for a new set and names U1, which arrives used. It has these further fields.
 fn run_on_used_set(fields: Str) -> CommandResult {
-  input = """
-    \{"compounds": [\{"name": "soft", "lap_limit": 20, "wear_per_lap": 4}],
-     "sets": [\{"name": "S1", "compound": "soft"}, \{"name": "U1", "compound": "soft", "laps_done": 5}],
-     "sessions": [\{"name": "FP1", "runs": [
-       \{"name": "A", "rank": 1, "compound": "soft", "laps": 3, "new": true, "set": "U1"{fields}}
-     ]}]}
-    """
-  run_command("", input: input)
+  run = run_json("A", 1, `, "new": true, "set": "U1"` + fields)
+  run_weekend([set_json("S1"), set_json("U1", `, "laps_done": 5`)], [session_json("FP1", [run])])
 }
 
 test "a run whose named set can't do it is dropped, or else is impossible" with scenarios {
@@ -274,13 +278,7 @@ test "a run may fall back on the set that couldn't do its first choice" with sce
   })
 }
 
-fn run_with_sets(names: [Str]) -> CommandResult {
-  sets = names.map(name => "\{\"name\": \"{name}\", \"compound\": \"soft\"}").join(", ")
-  input = """
-    \{"compounds": [\{"name": "soft", "lap_limit": 20, "wear_per_lap": 4}], "sets": [{sets}]}
-    """
-  run_command("", input: input)
-}
+fn run_with_sets(names: [Str]) -> CommandResult { run_weekend(names.map(name => set_json(name))) }
 
 test "a stray space doesn't make a second set, but any other difference does" with scenarios {
   with_tool(() => {
