@@ -6,7 +6,9 @@ import ./src/drawing {
   with_own_limits, with_scrubbed_sets,
 }
 import ./src/printing
-import ./src/samples { fallback, falling_back, race_plan, sample_request, session, soft_run, stint }
+import ./src/samples {
+  fallback, falling_back, practice, race_plan, sample_request, session, soft_run, stint,
+}
 
 test "the report has each set's weekend, the hand-backs, the plans and the dropped runs" {
   entered = sample_request(
@@ -86,7 +88,7 @@ test "the report has a run's choices as far as the one that it got" {
 test "each choice is shown with its own rank, and a dropped run with its first one's" {
   a = falling_back(soft_run("A", 1, 5), [fallback("hard", 30, 3)])
   b = Run { name: "B", rank: 2, compound: "hard", laps: 30 }
-  shown = allocate(sample_request("H1", [session("FP1", [a, b])]))
+  shown = allocate(practice("H1", [a, b]))
   expect shown.fallbacks
     == [a_tried("FP1", [(1, :refused(:no_suitable_set)), (3, :refused(:outranked))])]
   expect shown.dropped
@@ -95,15 +97,15 @@ test "each choice is shown with its own rank, and a dropped run with its first o
 
 test "the fallbacks leave out a run that got its first choice, or has no other" {
   a = falling_back(soft_run("A", 1, 15), [fallback("hard", 15)])
-  shown = allocate(sample_request("S1 H1", [session("FP1", [a, soft_run("B", 2, 15)])]))
+  shown = allocate(practice("S1 H1", [a, soft_run("B", 2, 15)]))
   expect shown.fallbacks == []
   expect shown.dropped == [DroppedRun { session: "FP1", run: "B", rank: 2, reason: :outranked }]
 }
 
 test "a fallback can't have a set that has to go back" {
   a = falling_back(soft_run("A", 1, 21), [fallback("hard", 21)])
-  practice = Session { name: "FP1", hand_backs: [HandBack { count: 1, compounds: ["hard"] }] }
-  shown = allocate(sample_request("S1 H1", [practice, session("FP2", [a])]))
+  owing = Session { name: "FP1", hand_backs: [HandBack { count: 1, compounds: ["hard"] }] }
+  shown = allocate(sample_request("S1 H1", [owing, session("FP2", [a])]))
   expect shown.hand_backs == [HandedBack { after_session: "FP1", sets: ["H1"] }]
   expect shown.fallbacks
     == [a_tried("FP2", [(1, :refused(:no_suitable_set)), (1, :refused(:would_break_hand_back))])]
@@ -215,15 +217,10 @@ test "nor on a weekend with a few runs and one or two long plans" {
 test "nor when each of eight sets is named, and nine runs before that want a new one" {
   pushes = List.filled_by(9, at => soft_run("push {at}", 2, 3, new: true))
   named = List.filled_by(8, at => soft_run("run {at}", 1, 2, set: "S{at + 1}"))
-  entered = sample_request("S1 S2 S3 S4 S5 S6 S7 S8", [session("FP1", pushes + named)])
+  entered = practice("S1 S2 S3 S4 S5 S6 S7 S8", pushes + named)
   expect check_is_decided(entered)
   expect allocate(entered).dropped
     == [DroppedRun { session: "FP1", run: "push 8", rank: 2, reason: :outranked }]
-}
-
-// Allocates a weekend that has one session, and no hand-backs or plans.
-fn practice(sets: Str, take runs: List<Run>) -> Report {
-  allocate(sample_request(sets, [session("FP1", runs)]))
 }
 
 // Lists each outing's set and run, and the wear that it starts with.
@@ -232,47 +229,47 @@ fn starts(shown: Report) -> List<(Text, Text, Percent)> {
 }
 
 test "a run is driven on the set that it names, though another is fresher" {
-  shown = practice("S1 U1", [soft_run("A", 1, 3, set: "U1")])
+  shown = allocate(practice("S1 U1", [soft_run("A", 1, 3, set: "U1")]))
   start = Condition { laps: 5, wear: 20 }
   end = Condition { laps: 8, wear: 32 }
   expect shown.sets.map(set => set.outings)
     == [[], [Outing { session: "FP1", run: "A", start, end }]]
-  expect starts(practice("S1 U1", [soft_run("A", 1, 3)])) == [("S1", "A", 0)]
+  expect starts(allocate(practice("S1 U1", [soft_run("A", 1, 3)]))) == [("S1", "A", 0)]
 }
 
 test "a run that could use either set leaves the one that a lower rank names" {
   a = soft_run("A", 1, 3, new: true)
-  expect starts(practice("S1 S2", [a, soft_run("B", 2, 3, new: true, set: "S1")]))
+  expect starts(allocate(practice("S1 S2", [a, soft_run("B", 2, 3, new: true, set: "S1")])))
     == [("S1", "B", 0), ("S2", "A", 0)]
-  expect starts(practice("S1 S2", [a, soft_run("B", 2, 3, new: true, set: "S2")]))
+  expect starts(allocate(practice("S1 S2", [a, soft_run("B", 2, 3, new: true, set: "S2")])))
     == [("S1", "A", 0), ("S2", "B", 0)]
 }
 
 test "two runs may name one set, but only the first finds it new" {
   var runs: List<Run> = [soft_run("A", 1, 3, set: "S2"), soft_run("B", 2, 3, set: "S2")]
-  expect starts(practice("S1 S2", runs)) == [("S2", "A", 0), ("S2", "B", 12)]
+  expect starts(allocate(practice("S1 S2", runs))) == [("S2", "A", 0), ("S2", "B", 12)]
 
   for edit run in runs { run.new = true }
-  expect practice("S1 S2", runs).dropped
+  expect allocate(practice("S1 S2", runs)).dropped
     == [DroppedRun { session: "FP1", run: "B", rank: 2, reason: :outranked }]
 
   runs[1].fallbacks = [Fallback { compound: "soft", laps: 3, new: true }]
-  shown = practice("S1 S2", runs)
+  shown = allocate(practice("S1 S2", runs))
   expect starts(shown) == [("S1", "B", 0), ("S2", "A", 0)]
   expect shown.sets[0].outings[0].choice == 1
 }
 
 test "naming a set doesn't take it from a better rank that has no other" {
   runs = [soft_run("A", 2, 3, new: true, set: "S1"), soft_run("B", 1, 3, new: true)]
-  shown = practice("S1 U1", runs)
+  shown = allocate(practice("S1 U1", runs))
   expect starts(shown) == [("S1", "B", 0)]
   expect shown.dropped == [DroppedRun { session: "FP1", run: "A", rank: 2, reason: :outranked }]
 }
 
 test "a named set is shared like any other, and its freshness goes by rank" {
-  expect starts(practice("S1 U1", [soft_run("A", 1, 3, set: "S1"), soft_run("B", 2, 3)]))
+  expect starts(allocate(practice("S1 U1", [soft_run("A", 1, 3, set: "S1"), soft_run("B", 2, 3)])))
     == [("S1", "A", 0), ("S1", "B", 12)]
-  expect starts(practice("S1 U1", [soft_run("A", 2, 3), soft_run("B", 1, 3, set: "S1")]))
+  expect starts(allocate(practice("S1 U1", [soft_run("A", 2, 3), soft_run("B", 1, 3, set: "S1")])))
     == [("S1", "B", 0), ("U1", "A", 20)]
 }
 

@@ -1,11 +1,7 @@
 import random
-import ./request { Laps, Percent, Wear }
+import ./job_samples { need, random_need }
 
 const new_set = Tread { id: 0, laps_left: 20, wear: 0 }
-
-fn need(laps: Laps, max_start_wear: Wear = 100) -> Need {
-  Need { compound: 0, max_start_wear, laps, wear: Percent.units(laps * 4000) }
-}
 
 // Returns the load, or none if the set can't carry it.
 fn load_of(tread: Tread, duties: [Duty]) -> List<Duty>? {
@@ -37,28 +33,21 @@ test "a hand-back is a set's last duty" {
   expect not fit_one_set([], [1, 1])
 }
 
-fn random_need(edit rng: random.Rng) -> Need {
-  var made = need(rng.between(3, 6))
-  if rng.chance(0.4) {
-    made.max_start_wear = Percent.units(12_000 * rng.between(0, 4))
-  }
-
-  if rng.chance(0.3) {
-    made.wear = Percent.units(made.laps * rng.between(1, 9) * 1000)
-  }
-
-  made
-}
-
 test "a duty that can stand in for another does so in every load" {
   set_time_limit(120s)
   var rng = random.new(1), trades = 0
   for _ in 0..400 {
     var jobs = List.filled_by(5, time => {
-      Job.run(time, Need { ..random_need(edit rng), set: if rng.chance(0.1) { 1 } else { none } })
+      Job.run(time, Need {
+        ..random_need(:varied, edit rng),
+        set: if rng.chance(0.1) { 1 } else { none },
+      })
     })
 
-    for at in 0..2 { jobs.push(:stint(rng.below(2), at, random_need(edit rng))) }
+    for at in 0..2 {
+      jobs.push(:stint(rng.below(2), at, random_need(:varied, edit rng)))
+    }
+
     duties = list(jobs, List.filled_by(2, _ => Size(rng.between(0, 5))))
     could_share = sharing(duties, [new_set])
 

@@ -1,23 +1,7 @@
 import random
 import ./filling
-import ./request { Laps, Wear }
-
-fn new_sets(count: Size) -> List<TireSet> {
-  List.filled_by(count, at => TireSet {
-    id: at,
-    name: "S{at}",
-    compound: 0,
-    lap_limit: 20,
-    laps_done: 0,
-    wear: 0,
-  })
-}
-
-fn need(laps: Laps, max_start_wear: Wear = 100) -> Need {
-  Need { compound: 0, max_start_wear, laps, wear: request.Percent.units(laps * 4000) }
-}
-
-fn runs(laps: [Laps]) -> List<Job> { List.filled_by(laps.size, at => Job.run(at, need(laps[at]))) }
+import ./job_samples { need, new_sets, random_need, runs }
+import ./request { Laps }
 
 fn packs(set_count: Size, jobs: [Job], due_times: [Size] = [], dead_ends: Size = 1000) -> Bool {
   var budget = Budget { dead_ends }
@@ -101,16 +85,6 @@ fn packs_plainly(sets: [TireSet], edit loads: List<Load>, jobs: [Job], due_times
   false
 }
 
-fn random_need(edit rng: random.Rng) -> Need {
-  var made = need(rng.between(4, 8))
-  if rng.chance(0.25) {
-    made.max_start_wear = request.Percent.units(20_000 * rng.between(0, 2))
-  }
-
-  if rng.chance(0.2) { made.wear = request.Percent.units(made.laps * 7000) }
-  made
-}
-
 // Expects that the loads have each job once, can be carried, and leave enough sets to hand back.
 fn check_loads(loads: [Load], sets: [TireSet], jobs: [Job], due_times: [Size]) {
   placed = loads.flat_map(load => load)
@@ -150,8 +124,11 @@ test "the shortcuts never change the answer on tight packings" {
     }
 
     run_count = rng.between(6, 9)
-    var jobs = List.filled_by(run_count, time => Job.run(time, random_need(edit rng)))
-    for at in 0..rng.between(0, 3) { jobs.push(:stint(rng.below(2), at, random_need(edit rng))) }
+    var jobs = List.filled_by(run_count, time => Job.run(time, random_need(:long, edit rng)))
+    for at in 0..rng.between(0, 3) {
+      jobs.push(:stint(rng.below(2), at, random_need(:long, edit rng)))
+    }
+
     due_times = List.filled_by(rng.between(0, 2), _ => Size(rng.between(2, run_count)))
 
     if compare_with_plain(sets, jobs, due_times.sorted()) { packed += 1 }
@@ -165,13 +142,15 @@ test "nor do they when some runs name their sets" {
   var rng = random.new(3), packed = 0
   for _ in 0..2000 {
     var jobs = List.filled_by(rng.between(4, 8), time => {
-      var wanted = random_need(edit rng)
+      var wanted = random_need(:long, edit rng)
       if rng.chance(0.3) { wanted.set = rng.below(3) }
       Job.run(time, wanted)
     })
 
     due_times = List.filled_by(rng.between(0, 2), _ => Size(rng.between(2, jobs.size)))
-    for at in 0..rng.between(0, 3) { jobs.push(:stint(rng.below(2), at, random_need(edit rng))) }
+    for at in 0..rng.between(0, 3) {
+      jobs.push(:stint(rng.below(2), at, random_need(:long, edit rng)))
+    }
 
     if compare_with_plain(new_sets(3), jobs, due_times.sorted()) { packed += 1 }
   }
@@ -231,10 +210,11 @@ test "the two searches agree on six sets that differ, with one or two long plans
       if rng.chance(0.4) { set.wear = request.Percent.units(4000 * rng.between(1, 5)) }
     }
 
-    var jobs = List.filled_by(rng.between(8, 11), time => Job.run(time, random_need(edit rng)))
+    var jobs =
+      List.filled_by(rng.between(8, 11), time => Job.run(time, random_need(:long, edit rng)))
     due_times = List.filled_by(rng.between(0, 2), _ => Size(rng.between(1, jobs.size))).sorted()
     for plan in 0..rng.between(1, 2) {
-      for at in 0..rng.between(3, 5) { jobs.push(:stint(plan, at, random_need(edit rng))) }
+      for at in 0..rng.between(3, 5) { jobs.push(:stint(plan, at, random_need(:long, edit rng))) }
     }
 
     var budget = Budget { dead_ends: 1_000_000 }

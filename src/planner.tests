@@ -1,7 +1,8 @@
 import ./drawing { random_request }
 import ./request { Fallback, Laps, Rank, Request }
 import ./samples {
-  fallback, falling_back, first_choices, race_plan, sample_request, session, soft_run, stint,
+  fallback, falling_back, first_choices, practice, race_plan, sample_request, session, soft_run,
+  stint,
 }
 
 fn outcome_of(entered: Request) -> Outcome { allocate(Weekend.of(entered), 1000) }
@@ -20,21 +21,21 @@ test "a practice run is refused if it would break a protected plan, and a shorte
 }
 
 test "the better rank wins, whichever runs first, and the earlier run wins a tie" {
-  ranked = sample_request("S1", [session("FP1", [soft_run("a", 2, 15), soft_run("b", 1, 15)])])
+  ranked = practice("S1", [soft_run("a", 2, 15), soft_run("b", 1, 15)])
   expect outcome_of(ranked).refusals == [[:outranked], []]
 
-  tied = sample_request("S1", [session("FP1", [soft_run("a", 1, 15), soft_run("b", 1, 15)])])
+  tied = practice("S1", [soft_run("a", 1, 15), soft_run("b", 1, 15)])
   expect outcome_of(tied).refusals == [[], [:outranked]]
 }
 
 test "a required run beats any rank" {
   runs = [soft_run("a", 1, 15), soft_run("b", 9, 15, required: true)]
-  expect outcome_of(sample_request("S1", [session("FP1", runs)])).refusals == [[:outranked], []]
+  expect outcome_of(practice("S1", runs)).refusals == [[:outranked], []]
 }
 
 test "runs are moved onto one set to make room for a later one" {
   runs = [soft_run("a", 1, 10), soft_run("b", 2, 10), soft_run("c", 3, 20)]
-  expect outcome_of(sample_request("S1 S2", [session("FP1", runs)])).refusals == [[], [], []]
+  expect outcome_of(practice("S1 S2", runs)).refusals == [[], [], []]
 }
 
 test "a run is dropped if no set could do it, or if its set has to go back first" {
@@ -59,11 +60,11 @@ test "there's no allocation if something that can't be dropped doesn't fit" {
 test "a search that gives up says so" {
   var runs = [9, 9, 6, 6, 5, 5].map(laps => soft_run("run", 1, Laps(laps)))
   for at in 0..runs.size { runs[at].name = "run {at}" }
-  outcome = allocate(Weekend.of(sample_request("S1 S2", [session("FP1", runs)])), 0)
+  outcome = allocate(Weekend.of(practice("S1 S2", runs)), 0)
   expect outcome.refusals.has([:search_gave_up]) and not outcome.is_exhaustive
 
   for edit run in runs { run.required = true }
-  entered = sample_request("S1 S2", [session("FP1", runs)])
+  entered = practice("S1 S2", runs)
   expect allocate(Weekend.of(entered), 0) fails Undecided {}
   expect outcome_of(entered).is_exhaustive
 }
@@ -116,7 +117,7 @@ fn run_start_wear(outcome: Outcome, run: Size) -> Percent {
 
 test "the better ranked run gets the new set, and the other reuses one" {
   runs = [soft_run("a", 3, 2), soft_run("b", 2, 5), soft_run("c", 1, 3)]
-  outcome = outcome_of(sample_request("S1 S2", [session("FP1", runs)]))
+  outcome = outcome_of(practice("S1 S2", runs))
   expect [0, 1, 2].map(run => run_start_wear(outcome, Size(run))) == [0, 8, 0]
 }
 
@@ -171,11 +172,6 @@ test "many separate hand-backs don't use up the search" {
   expect allocate(Weekend.of(one_back_each_session(14)), 100_000) fails Impossible.hand_backs
 }
 
-// Returns the outcome of a weekend that has one session, and no hand-backs or plans.
-fn practice(sets: Str, take runs: List<request.Run>) -> Outcome {
-  outcome_of(sample_request(sets, [session("FP1", runs)]))
-}
-
 fn on_set(set: Size, choice: Size = 0) -> allocation.Drive? { allocation.Drive { choice, set } }
 
 test "a run gets the first of its choices that spares the protected plan" {
@@ -193,7 +189,7 @@ test "a run gets the first of its choices that spares the protected plan" {
 
 fn a_falls_back_beside_b(rank: Rank?) -> Outcome {
   b = request.Run { name: "B", rank: 2, compound: "hard", laps: 30 }
-  practice("H1", [falling_back(soft_run("A", 1, 5), [fallback("hard", 30, rank)]), b])
+  outcome_of(practice("H1", [falling_back(soft_run("A", 1, 5), [fallback("hard", 30, rank)]), b]))
 }
 
 test "a fallback takes its turn at its own rank, and the earlier run wins a tie" {
@@ -208,14 +204,14 @@ test "a fallback takes its turn at its own rank, and the earlier run wins a tie"
 
 test "a grant isn't withdrawn to make room for a lower rank" {
   a = falling_back(soft_run("A", 1, 15), [fallback("hard", 15)])
-  outcome = practice("S1 H1", [a, soft_run("B", 2, 15)])
+  outcome = outcome_of(practice("S1 H1", [a, soft_run("B", 2, 15)]))
   expect outcome.allocation.assignment.drives == [on_set(0), none]
   expect outcome.refusals == [[], [:outranked]]
 }
 
 fn start_wears_with_fallback_of(rank: Rank) -> List<Percent> {
   b = falling_back(soft_run("b", 1, 21), [fallback("soft", 5, rank)])
-  outcome = practice("S1 S2", [soft_run("a", 9, 5), b, soft_run("c", 3, 5)])
+  outcome = outcome_of(practice("S1 S2", [soft_run("a", 9, 5), b, soft_run("c", 3, 5)]))
   List.filled_by(3, run => run_start_wear(outcome, run))
 }
 
@@ -242,17 +238,18 @@ fn soft_or_hard(rank: Rank) -> request.Run {
 
 test "a required run falls back if another can't do without its first choice" {
   runs = [soft_or_hard(1), soft_run("B", 2, 15, required: true)]
-  outcome = practice("S1 H1", runs)
+  outcome = outcome_of(practice("S1 H1", runs))
   expect outcome.allocation.assignment.drives == [on_set(1, choice: 1), on_set(0)]
   expect outcome.refusals == [[:outranked], []]
-  expect practice("S1", runs) fails Impossible.required_run("FP1", "B", :outranked)
+  expect outcome_of(practice("S1", runs)) fails Impossible.required_run("FP1", "B", :outranked)
 }
 
 test "a required run gives way to a better rank, as long as it has some choice left" {
   runs = [soft_or_hard(3), soft_run("B", 2, 15)]
-  expect practice("S1 H1", runs).allocation.assignment.drives == [on_set(1, choice: 1), on_set(0)]
+  expect outcome_of(practice("S1 H1", runs)).allocation.assignment.drives
+    == [on_set(1, choice: 1), on_set(0)]
 
-  outcome = practice("S1", runs)
+  outcome = outcome_of(practice("S1", runs))
   expect outcome.allocation.assignment.drives == [on_set(0), none]
   expect outcome.refusals == [[], [:outranked]]
 }
@@ -273,5 +270,5 @@ test "a choice that a required run was refused stays refused while we look for a
 
 test "a named set that can't do its run is blamed, whether or not another could" {
   run = soft_run("A", 1, each(16, 21), set: "U1")
-  expect practice("S1 U1", [run]).refusals == [[:named_set_unsuitable("U1")]]
+  expect outcome_of(practice("S1 U1", [run])).refusals == [[:named_set_unsuitable("U1")]]
 }

@@ -26,6 +26,11 @@ pub fn sample_request(
   }
 }
 
+// A weekend that has one session, and no hand-backs or plans.
+pub fn practice(sets: Str, take runs: List<Run>) -> Request {
+  sample_request(sets, [session("FP1", runs)])
+}
+
 pub fn session(name: Str, take runs: List<Run>, hand_back: SetCount = 0) -> Session {
   Session {
     name,
