@@ -24,8 +24,8 @@ fn run_json(name: Str, rank: Int, fields: Str = "") -> Text {
   "\{\"name\": \"{name}\", \"rank\": {rank}, \"compound\": \"soft\", \"laps\": 3{fields}}"
 }
 
-fn session_json(name: Str, runs: [Text]) -> Text {
-  "\{\"name\": \"{name}\", \"runs\": [{runs.join(", ")}]}"
+fn session_json(name: Str, runs: [Text], hand_back: Str = "") -> Text {
+  "\{\"name\": \"{name}\", \"runs\": [{runs.join(", ")}], \"hand_backs\": [{hand_back}]}"
 }
 
 fn plan_json(name: Str, protected: Bool, stint: Str) -> Text {
@@ -43,6 +43,18 @@ fn run_weekend(sets: [Text], sessions: [Text] = [], plans: [Text] = []) -> Comma
      "race_plans": [{plans.join(", ")}]}
     """
   run_command("", input: input)
+}
+
+// Expects an allocation, and returns the rows of one of its tables, with | between their cells.
+fn rows(ran: CommandResult, title: Str) -> List<Text> {
+  expect ran.exit_code == 0 and ran.stderr == ""
+  printed = ran.stdout.split_text("\n\n").first_where(each => each.starts_with("{title}\n"))
+    else panic("the report has no table of {title}")
+  printed.lines()[2..].map(line => cells(line).join(" | "))
+}
+
+fn cells(line: Str) -> List<Str> {
+  line.split_text("  ").map(cell => cell.trim()).filter(cell => not cell.is_empty())
 }
 
 fn failed(exit_code: u8, message: Str) -> CommandResult {
@@ -288,5 +300,98 @@ test "a stray space doesn't make a second set, but any other difference does" wi
     expect run_with_sets([" "])
       == failed(2, `"sets[0].name": must be one line of printable text, and not blank`)
     expect run_with_sets(["S2", "s2", "S 2"]).stdout.count("spare") == 3
+  })
+}
+
+test "a name may end with a no-break space, but not with a tab" with scenarios {
+  with_tool(() => {
+    expect rows(run_with_sets(["S2", "S2\u{a0}"]), "Sets") == [
+      "S2 | soft | race | spare | 0 of 20 | 0%",
+      "S2\u{a0} | soft | race | spare | 0 of 20 | 0%",
+    ]
+    expect run_with_sets([`S2\t`])
+      == failed(2, `"sets[0].name": must be one line of printable text, and not blank`)
+  })
+}
+
+test "two sessions may each have a run of one name, but one session can't have two" with scenarios {
+  (sets, a) = ([set_json("S1")], run_json("A", 1))
+  with_tool(() => {
+    expect rows(run_weekend(sets, [session_json("FP1", [a]), session_json("FP2", [a])]), "Sets")
+      == [
+        "S1 | soft | FP1 | A | 0 -> 3 of 20 | 0% -> 12%",
+        "FP2 | A | 3 -> 6 of 20 | 12% -> 24%",
+        "race | spare | 6 of 20 | 24%",
+      ]
+    expect run_weekend(sets, [session_json("FP1", [a, a])])
+      == failed(2, `more than one run of FP1 is named "A"`)
+  })
+}
+
+test "two race plans can't have one name" with scenarios {
+  plan = plan_json("A", true, `{"compound": "soft", "laps": 3}`)
+  with_tool(() => {
+    expect run_weekend([set_json("S1")], plans: [plan, plan])
+      == failed(2, `more than one race plan is named "A"`)
+  })
+}
+
+test "a set with the least wear isn't new, even if max_start_wear would allow it" with scenarios {
+  fallback = `{"compound": "soft", "laps": 3, "max_start_wear": 50}`
+  run = run_json("A", 1, `, "new": true, "max_start_wear": 50, "fallbacks": [` + fallback + "]")
+  with_tool(() => {
+    ran = run_weekend([set_json("S1", `, "wear": 0.001`)], [session_json("FP1", [run])])
+    expect rows(ran, "Fallbacks") == [
+      "FP1 | A | first | 1 | no set could do it, even with nothing else to run",
+      "FP1 | A | fallback 1 | 1 | driven on S1",
+    ]
+    expect rows(ran, "Sets")[0]
+      == "S1 | soft | FP1 | A (fallback 1) | 0 -> 3 of 20 | 0.001% -> 12.001%"
+  })
+}
+
+// Runs a weekend whose only session has no runs, and this hand-back.
+fn run_owing(hand_back: Str, sets: [Text], plans: [Text] = []) -> CommandResult {
+  run_weekend(sets, [session_json("FP1", [], hand_back)], plans)
+}
+
+test "of two plans that aren't protected, the first listed keeps its set from a hand-back"
+    with scenarios {
+  sets = [set_json("S1"), set_json("H1")]
+  a = plan_json("A", false, `{"compound": "soft", "laps": 10}`)
+  b = plan_json("B", false, `{"compound": "hard", "laps": 10}`)
+  with_tool(() => {
+    a_first = run_owing(`{"count": 1}`, sets, [a, b])
+    expect rows(a_first, "Race plans") == ["A | possible | S1 (new)", "B | no tires"]
+    expect rows(a_first, "Hand-backs") == ["FP1 | H1"]
+
+    b_first = run_owing(`{"count": 1}`, sets, [b, a])
+    expect rows(b_first, "Race plans") == ["B | possible | H1 (new)", "A | no tires"]
+    expect rows(b_first, "Hand-backs") == ["FP1 | S1"]
+  })
+}
+
+test "a set at its lap limit ties with a worn-out one, and the first listed goes back"
+    with scenarios {
+  at_limit = set_json("S1", `, "laps_done": 20`)
+  worn_out = set_json("S2", `, "laps_done": 3, "wear": 100`)
+  nearly_worn_out = set_json("S2", `, "laps_done": 3, "wear": 99.999`)
+  with_tool(() => {
+    expect rows(run_owing(`{"count": 1}`, [at_limit, worn_out]), "Hand-backs") == ["FP1 | S1"]
+    expect rows(run_owing(`{"count": 1}`, [worn_out, at_limit]), "Hand-backs") == ["FP1 | S2"]
+
+    ran = run_owing(`{"count": 1}`, [nearly_worn_out, at_limit])
+    expect rows(ran, "Hand-backs") == ["FP1 | S1"]
+    expect rows(ran, "Sets")[1] == "S1 | soft | after FP1 | handed back | 20 of 20 | 80%"
+  })
+}
+
+test "a hand-back of no sets has its row, and one of no compounds can't be met" with scenarios {
+  with_tool(() => {
+    ran = run_owing(`{"count": 0}`, [set_json("S1")])
+    expect rows(ran, "Hand-backs") == ["FP1"]
+    expect rows(ran, "Sets") == ["S1 | soft | race | spare | 0 of 20 | 0%"]
+    expect run_owing(`{"count": 1, "compounds": []}`, [set_json("S1")])
+      == failed(1, "there aren't enough sets for the hand-backs")
   })
 }
