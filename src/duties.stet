@@ -1,6 +1,6 @@
 // One compound's runs, stints and hand-backs in one form, as filling.stet takes them, and what each
 // asks of a set. Wear is in thousandths of a percent.
-import ./packing { Job }
+import ./jobs { Job }
 import ./weekend { Need, TireSet, worn_out }
 
 pub type Kind = run | stint(plan: Size) | hand_back

@@ -4,8 +4,9 @@
 // This one remembers which duties were too much for the sets that were left, so it doesn't matter
 // how the earlier sets shared the others. It suits a few runs, however much the sets and stints
 // differ.
+import ./budget { Budget }
 import ./duties { Duty, Tread, can_stand_in, with_added }
-import ./packing { Budget, Job, Load }
+import ./jobs { Job, Load }
 import ./rivals { Rivals }
 import ./weekend { TireSet, worn_out }
 

@@ -6,9 +6,11 @@
 part mixing
 
 import ./allocation { Drive }
+import ./budget { Budget, GaveUp }
 import ./filling
 import ./hand_backs { Spare }
-import ./packing { Budget, GaveUp, Job, Load }
+import ./jobs { Job, Load }
+import ./packing
 import ./weekend { Need, TireSet, Weekend }
 
 // One of a run's choices, and what it needs. That's a fresher set than was entered, once the run

@@ -1,6 +1,6 @@
 // Short ways to write and to draw one compound's sets and jobs in tests.
 import random
-import ./packing { Job }
+import ./jobs { Job }
 import ./request { Laps, Percent, Wear }
 import ./weekend { Need, TireSet }
 

@@ -6,30 +6,16 @@
 //
 // It places one job at a time. Where that's slow, fitting.stet turns to filling.stet.
 import ./allocation { Condition, can_do }
+import ./budget { Budget }
+import ./jobs { Job, Load }
 import ./weekend { Need, TireSet, worn_out }
-
-// Something that takes a set. A time is a count of the weekend's runs that come before it.
-pub type Job = run(time: Size, need: Need) | stint(plan: Size, stint: Size, need: Need)
-
-// The jobs on one set, with its runs first and in the order that they're driven.
-pub type Load = List<Job>
-
-pub data GaveUp {}
-
-// How many more dead ends a search may meet before it gives up.
-pub data Budget { dead_ends: Size }
-
-pub fn Budget.spend(edit self, count: Size = 1) {
-  if @dead_ends < count { fail GaveUp {} }
-  @dead_ends -= count
-}
 
 // Returns each set's load, or none if the jobs can't all be done. There's a due time for each set
 // that has to go back.
 pub fn pack(sets: [TireSet], jobs: [Job], due_times: [Size], edit budget: Budget) -> List<Load>? {
   require due_times.is_sorted(), due_times.size <= sets.size
 
-  hardest_first = jobs.sorted_by(job => job.ease())
+  hardest_first = jobs.sorted_by(job => ease(job))
   var search = Search {
     sets,
     jobs: hardest_first,
@@ -56,22 +42,16 @@ pub fn pack(sets: [TireSet], jobs: [Job], due_times: [Size], edit budget: Budget
 }
 
 // Orders jobs from the hardest to place to the easiest.
-fn Job.ease(self) -> (Int, Int, Int) {
-  match self {
+fn ease(job: Job) -> (Int, Int, Int) {
+  match job {
     :stint(_, _, need) => (0, need.max_start_wear.units, -need.wear.units)
     :run(_, need) => (1, need.max_start_wear.units, -need.wear.units)
   }
 }
 
 // The race comes after every run and hand-back.
-fn Job.time(self) -> Int {
-  if self is :run(time, _) { time } else { Int.max_value() }
-}
-
-fn Job.need(self) -> Need {
-  match self {
-    :run(_, need) | :stint(_, _, need) => need
-  }
+fn time_of(job: Job) -> Int {
+  if job is :run(time, _) { time } else { Int.max_value() }
 }
 
 // Tests whether two jobs need different sets, however little they wear them.
@@ -225,7 +205,7 @@ fn Search.committed(self, set: Size) -> Condition {
 // Returns the job's position in the set's load.
 fn Search.add_to_load(edit self, job: Size, set: Size) -> Size {
   added = @jobs[job]
-  slot = @loads[set].partition_point(other => other.time() <= added.time())
+  slot = @loads[set].partition_point(other => time_of(other) <= time_of(added))
   @loads[set].insert(slot, added)
   slot
 }
@@ -256,11 +236,13 @@ fn Search.close_owed_sets(edit self) {
   }
 }
 
-fn is_free_by(load: Load, due: Size) -> Bool { load.last() is not some(job) or job.time() < due }
+fn is_free_by(load: Load, due: Size) -> Bool { load.last() is not some(job) or time_of(job) < due }
 
 fn Search.close_from(edit self, time: Size, set: Size) {
   for job in 0..@jobs.size {
-    if not @is_placed[job] and @is_open[job][set] and @jobs[job].time() >= time { @close(job, set) }
+    if not @is_placed[job] and @is_open[job][set] and time_of(@jobs[job]) >= time {
+      @close(job, set)
+    }
   }
 }
 
@@ -386,7 +368,7 @@ fn Search.rivals_have_sets(edit self, pickiest_first: [Size], time: Size, owed: 
   var rivals = List<Size>()
   var is_of_use = @loads.map(load => owed > 0 and is_free_by(load, time))
   for job in pickiest_first {
-    if @jobs[job].time() < time { continue }
+    if time_of(@jobs[job]) < time { continue }
     if rivals.any(rival => @could_share(job, rival)) { continue }
     rivals.push(job)
     for set, is_open in @is_open[job] {

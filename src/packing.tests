@@ -1,4 +1,5 @@
 import random
+import ./budget { GaveUp }
 import ./filling
 import ./job_samples { need, new_sets, random_need, runs }
 import ./request { Laps }
@@ -90,7 +91,7 @@ fn check_loads(loads: [Load], sets: [TireSet], jobs: [Job], due_times: [Size]) {
   placed = loads.flat_map(load => load)
   expect placed.size == jobs.size and jobs.all(job => placed.has(job))
   for at, load in loads {
-    expect load.map(job => job.time()).is_sorted() and can_carry(sets[at], load)
+    expect load.map(job => time_of(job)).is_sorted() and can_carry(sets[at], load)
     expect every slot, job in load { not load[..slot].any(other => clash(job, other)) }
   }
 
