@@ -1,13 +1,17 @@
-// One compound's runs, stints and hand-backs in one form, as filling.stet takes them, and what each
-// asks of a set. Wear is in thousandths of a percent.
-import ./jobs { Job }
+// The rules for what a set can carry, which packing.stet and filling.stet both search by.
+//
+// A Job says what was asked, and fitting.stet remembers its packings by that. A Duty is the same
+// thing worked out for speed: a search tests one in its innermost loop, so it's plain numbers, with
+// the limits on wear folded into one. A hand-back can be a duty too. Wear is in thousandths of a
+// percent.
+import ./jobs { Job, Load }
 import ./weekend { Need, TireSet, worn_out }
 
 pub type Kind = run | stint(plan: Size) | hand_back
 
 // A set's duties are done in the order of their times.
 pub data Duty {
-  id: Size = 0,  // Its position in the list.
+  id: Size = 0,  // Its position in what `list` returns.
   kind: Kind,
   job: Size? = none,  // Its position among the jobs, unless it's a hand-back.
   time: Int,
@@ -17,15 +21,22 @@ pub data Duty {
   max_start_wear: Int = worn_out.units,  // This is low enough to finish on, too.
 }
 
-// Lists the hardest to place first.
+// Returns each job's duty, in the same order.
+pub fn of_jobs(jobs: [Job]) -> List<Duty> {
+  List.filled_by(jobs.size, at => match jobs[at] {
+    :run(time, need) => duty_of(:run, at, 2 * time + 1, need)
+    :stint(plan, _, need) => duty_of(:stint(plan), at, Int.max_value(), need)
+  })
+}
+
+// A hand-back comes just before the run that has its due time, and the race comes after them all.
+pub fn time_of_hand_back(due: Size) -> Int { 2 * due }
+
+// Lists the jobs and the hand-backs together, as filling takes them: the hardest to place first.
 pub fn list(jobs: [Job], due_times: [Size]) -> List<Duty> {
-  // A hand-back comes just before the run that has its time.
-  var duties = due_times.map(due => Duty { kind: :hand_back, time: 2 * due })
-  for at, job in jobs {
-    duties.push(match job {
-      :run(time, need) => duty_of(:run, at, 2 * time + 1, need)
-      :stint(plan, _, need) => duty_of(:stint(plan), at, Int.max_value(), need)
-    })
+  var duties = of_jobs(jobs)
+  for due in due_times {
+    duties.push(Duty { kind: :hand_back, time: time_of_hand_back(due) })
   }
 
   // An early hand-back leaves a set the least to do, and so does a late run.
@@ -49,8 +60,13 @@ fn duty_of(kind: Kind, job: Size, time: Int, need: Need) -> Duty {
   }
 }
 
+// Returns the jobs that a set's duties were made from.
+pub fn jobs_of(load: [Duty], jobs: [Job]) -> Load {
+  load.filter_map(duty => duty.job.map(job => jobs[job]))
+}
+
 // Tests whether it asks for a fresher set than it needs in order to finish.
-fn Duty.is_picky(self) -> Bool { @max_start_wear + @wear < worn_out.units }
+pub fn Duty.is_picky(self) -> Bool { @max_start_wear + @wear < worn_out.units }
 
 // Tests whether two duties need different sets, however little they wear them.
 fn clash(a: Duty, b: Duty) -> Bool {
@@ -76,6 +92,18 @@ fn Tread.after(self, duty: Duty) -> Tread {
   Tread { ..self, laps_left: @laps_left - duty.laps, wear: @wear + duty.wear }
 }
 
+// Returns the least that the set can have left once its load is done, whichever plan is raced.
+pub fn Tread.least_after(self, load: [Duty]) -> Tread {
+  var tread = self, least = self
+  for duty in load {
+    least.laps_left = min(least.laps_left, tread.laps_left - duty.laps)
+    least.wear = max(least.wear, tread.wear + duty.wear)
+    tread = tread.after(duty)
+  }
+
+  least
+}
+
 // Tests whether the set could do one more duty beside its load, which is in time order.
 pub fn Tread.can_add(self, load: [Duty], added: Duty) -> Bool {
   var tread = self, is_done = false
@@ -94,9 +122,16 @@ pub fn Tread.can_add(self, load: [Duty], added: Duty) -> Bool {
   is_done or tread.suits(added)
 }
 
+// Returns the duty's position in the load, which stays in time order.
+pub fn add(edit load: List<Duty>, added: Duty) -> Size {
+  slot = load.partition_point(duty => duty.time <= added.time)
+  load.insert(slot, added)
+  slot
+}
+
 pub fn with_added(load: [Duty], added: Duty) -> List<Duty> {
   var fuller = copy load
-  fuller.insert(load.partition_point(duty => duty.time <= added.time), added)
+  _ = add(edit fuller, added)
   fuller
 }
 

@@ -33,6 +33,13 @@ test "a hand-back is a set's last duty" {
   expect not fit_one_set([], [1, 1])
 }
 
+test "a set has the least left after its runs and the hardest stint, by laps and by wear" {
+  gentle = Need { ..need(10), wear: 5 }
+  load = of_jobs([:run(0, need(3)), :stint(0, 0, gentle), :stint(1, 0, need(4))])
+  expect new_set.least_after(load) == Tread { id: 0, laps_left: 7, wear: 28_000 }
+  expect new_set.least_after([]) == new_set
+}
+
 test "a duty that can stand in for another does so in every load" {
   set_time_limit(120s)
   var rng = random.new(1), trades = 0

@@ -27,7 +27,7 @@ pub fn pack(sets: [TireSet], jobs: [Job], due_times: [Size], edit budget: Budget
 
   sets.map(set => {
     at = search.treads.find_where(tread => tread.id == set.id) else panic("each set has a tread")
-    search.loads[at].filter_map(duty => duty.job.map(job => jobs[job]))
+    duties.jobs_of(search.loads[at], jobs)
   })
 }
 

@@ -5,8 +5,8 @@
 // will do, so choosing would repeat each dead end for every choice.
 //
 // It places one job at a time. Where that's slow, fitting.stet turns to filling.stet.
-import ./allocation { Condition, can_do }
 import ./budget { Budget }
+import ./duties { Duty, Tread }
 import ./jobs { Job, Load }
 import ./weekend { Need, TireSet, worn_out }
 
@@ -16,20 +16,7 @@ pub fn pack(sets: [TireSet], jobs: [Job], due_times: [Size], edit budget: Budget
   require due_times.is_sorted(), due_times.size <= sets.size
 
   hardest_first = jobs.sorted_by(job => ease(job))
-  var search = Search {
-    sets,
-    jobs: hardest_first,
-    due_times,
-    runs_by_laps: largest_runs_first(hardest_first, need => need.laps),
-    runs_by_wear: largest_runs_first(hardest_first, need => need.wear.units),
-    loads: List.filled(sets.size, []),
-    is_placed: List.filled(jobs.size, false),
-    is_open: List.filled(jobs.size, List.filled(sets.size, true)),
-    open_counts: List.filled(jobs.size, sets.size),
-    failures: List.filled(jobs.size, 1),
-    closed: [],
-  }
-
+  var search = Search.new(sets, hardest_first, due_times)
   for set in 0..sets.size { search.close_misfits(set) }
   search.close_owed_sets()
 
@@ -38,7 +25,8 @@ pub fn pack(sets: [TireSet], jobs: [Job], due_times: [Size], edit budget: Budget
     if not search.place_named_runs() or not search.has_sets_for_rivals() { return none }
   }
 
-  if search.place_the_rest(edit budget) { search.loads } else { none }
+  if not search.place_the_rest(edit budget) { return none }
+  search.loads.map(load => duties.jobs_of(load, hardest_first))
 }
 
 // Orders jobs from the hardest to place to the easiest.
@@ -49,60 +37,28 @@ fn ease(job: Job) -> (Int, Int, Int) {
   }
 }
 
-// The race comes after every run and hand-back.
-fn time_of(job: Job) -> Int {
-  if job is :run(time, _) { time } else { Int.max_value() }
-}
+// How many sets must have gone back by a time, which counts as a duty's does.
+type Due { time: Int, owed: Size }
 
-// Tests whether two jobs need different sets, however little they wear them.
-fn clash(a: Job, b: Job) -> Bool {
-  a is :stint(plan, _, _) and b is :stint(other_plan, _, _) and plan == other_plan
-}
-
-// Tests whether two of the jobs could trade sets in any packing.
-fn are_alike(a: Job, b: Job, jobs: [Job], due_times: [Size]) -> Bool {
-  match (a, b) {
-    (:stint(plan, _, need), :stint(other_plan, _, other_need)) =>
-      plan == other_plan and need == other_need
-    (:run(time, need), :run(other_time, other_need)) if time != other_time => need == other_need
-      and not is_picky(need)
-      and not order_matters(min(time, other_time), max(time, other_time), jobs, due_times)
-    else => a == b
-  }
-}
-
-// Tests whether a run asks for a fresher set than it needs in order to finish.
-fn is_picky(need: Need) -> Bool { need.max_start_wear + need.wear < worn_out }
-
-// Tests whether it matters to a job or a hand-back which of the two times a set is driven at.
-fn order_matters(early: Size, late: Size, jobs: [Job], due_times: [Size]) -> Bool {
-  due_times.any(due => early < due <= late)
-    or jobs.any(job => job is :run(time, need) and early < time < late and is_picky(need))
-}
-
-// Only one plan is raced, so a stint leaves the set as it was for the stints of other plans.
-fn can_carry(set: TireSet, load: [Job]) -> Bool {
-  var condition = Condition.on_arrival(set)
-  for job in load {
-    match job {
-      :run(_, need) => {
-        if not can_do(set, condition, need) { return false }
-        condition = condition.after(need)
-      }
-      :stint(_, _, need) => if not can_do(set, condition, need) { return false }
-    }
+fn dues_of(due_times: [Size]) -> List<Due> {
+  var dues = List<Due>()
+  for earlier, due in due_times {
+    if due_times.get(earlier + 1) == due { continue }
+    dues.push(Due { time: duties.time_of_hand_back(due), owed: earlier + 1 })
   }
 
-  true
+  dues
 }
 
 type Search {
   sets: [TireSet],
   jobs: [Job],
-  due_times: [Size],
+  treads: List<Tread>,  // For each set, as it arrived.
+  duties: List<Duty>,   // For each job.
+  dues: List<Due>,
   runs_by_laps: List<SizedRun>,
   runs_by_wear: List<SizedRun>,
-  loads: List<Load>,
+  loads: List<List<Duty>>,
   is_placed: List<Bool>,
   is_open: List<List<Bool>>,  // By job and then by set, whether the job may still go there.
   open_counts: List<Int>,
@@ -110,11 +66,29 @@ type Search {
   closed: List<(Size, Size)>,  // The jobs and sets that were closed, in order, for backtracking.
 }
 
+fn Search.new(sets: [TireSet], jobs: [Job], due_times: [Size]) -> Search {
+  Search {
+    sets,
+    jobs,
+    treads: sets.map(set => Tread.on_arrival(set)),
+    duties: duties.of_jobs(jobs),
+    dues: dues_of(due_times),
+    runs_by_laps: largest_runs_first(jobs, need => need.laps),
+    runs_by_wear: largest_runs_first(jobs, need => need.wear.units),
+    loads: List.filled(sets.size, []),
+    is_placed: List.filled(jobs.size, false),
+    is_open: List.filled(jobs.size, List.filled(sets.size, true)),
+    open_counts: List.filled(jobs.size, sets.size),
+    failures: List.filled(jobs.size, 1),
+    closed: [],
+  }
+}
+
 // These have one set each, so they take no search. Once they're placed, no named set has a load
 // like another's, and so none is taken to be like another.
 fn Search.place_named_runs(edit self) -> Bool {
   for job in 0..@jobs.size {
-    if @jobs[job].need().set is none { continue }
+    if @duties[job].set is none { continue }
     set = @is_open[job].find(true) else return false
     _ = @place(job, set)
   }
@@ -124,7 +98,7 @@ fn Search.place_named_runs(edit self) -> Bool {
 
 // Returns the job's position in the set's load.
 fn Search.place(edit self, job: Size, set: Size) -> Size {
-  slot = @add_to_load(job, set)
+  slot = duties.add(edit @loads[set], @duties[job])
   @is_placed[job] = true
   @close_misfits(set)
   @close_owed_sets()
@@ -179,43 +153,14 @@ fn Search.sets_to_try(self, job: Size) -> List<Size> {
     if is_open { sets.push(set) }
   }
 
-  sets.sort_by(set => -@committed(set).wear.units)
+  sets.sort_by(set => -@least_left(set).wear)
   sets
 }
 
-// Returns the most laps and wear that the set can end with, given its load so far.
-fn Search.committed(self, set: Size) -> Condition {
-  var before_race = Condition.on_arrival(@sets[set]), most = before_race
-  for job in @loads[set] {
-    match job {
-      :run(_, need) => {
-        before_race = before_race.after(need)
-        most = before_race
-      }
-      :stint(_, _, need) => {
-        end = before_race.after(need)
-        most = Condition { laps: max(most.laps, end.laps), wear: max(most.wear, end.wear) }
-      }
-    }
-  }
+fn Search.least_left(self, set: Size) -> Tread { @treads[set].least_after(@loads[set]) }
 
-  most
-}
-
-// Returns the job's position in the set's load.
-fn Search.add_to_load(edit self, job: Size, set: Size) -> Size {
-  added = @jobs[job]
-  slot = @loads[set].partition_point(other => time_of(other) <= time_of(added))
-  @loads[set].insert(slot, added)
-  slot
-}
-
-fn Search.fits(edit self, job: Size, set: Size) -> Bool {
-  if @loads[set].any(other => clash(@jobs[job], other)) { return false }
-  slot = @add_to_load(job, set)
-  fits = can_carry(@sets[set], @loads[set])
-  _ = @loads[set].remove(slot)
-  fits
+fn Search.fits(self, job: Size, set: Size) -> Bool {
+  @treads[set].can_add(@loads[set], @duties[job])
 }
 
 fn Search.close_misfits(edit self, set: Size) {
@@ -227,22 +172,20 @@ fn Search.close_misfits(edit self, set: Size) {
 // Once the sets that are free by a due time are only as many as must have gone back by then, no
 // later job may take one.
 fn Search.close_owed_sets(edit self) {
-  for earlier, due in @due_times {
-    if @due_times.get(earlier + 1) == due { continue }
-    if @loads.count(load => is_free_by(load, due)) > earlier + 1 { continue }
+  for at in 0..@dues.size {
+    due = @dues[at]
+    if @loads.count(load => is_free_by(load, due.time)) > due.owed { continue }
     for set in 0..@sets.size {
-      if is_free_by(@loads[set], due) { @close_from(due, set) }
+      if is_free_by(@loads[set], due.time) { @close_from(due.time, set) }
     }
   }
 }
 
-fn is_free_by(load: Load, due: Size) -> Bool { load.last() is not some(job) or time_of(job) < due }
+fn is_free_by(load: [Duty], time: Int) -> Bool { load.last() is not some(duty) or duty.time < time }
 
-fn Search.close_from(edit self, time: Size, set: Size) {
+fn Search.close_from(edit self, time: Int, set: Size) {
   for job in 0..@jobs.size {
-    if not @is_placed[job] and @is_open[job][set] and time_of(@jobs[job]) >= time {
-      @close(job, set)
-    }
+    if not @is_placed[job] and @is_open[job][set] and @duties[job].time >= time { @close(job, set) }
   }
 }
 
@@ -251,19 +194,34 @@ fn Search.close_alike(edit self, failed_job: Size, failed_set: Size) {
   for set in 0..@sets.size {
     if not @sets_are_alike(set, failed_set) { continue }
     for job in 0..@jobs.size {
-      if not @is_placed[job]
-          and @is_open[job][set]
-          and are_alike(@jobs[job], @jobs[failed_job], @jobs, @due_times) {
+      if not @is_placed[job] and @is_open[job][set] and @jobs_are_alike(job, failed_job) {
         @close(job, set)
       }
     }
   }
 }
 
+// Tests whether two of the jobs could trade sets in any packing.
+//
+// Filling takes more jobs and sets to be alike, since it goes by their duties and treads alone.
+// That would be sound here too, but would change which packing is found within a budget.
+fn Search.jobs_are_alike(self, a: Size, b: Size) -> Bool {
+  if @duties[a].kind != @duties[b].kind or @jobs[a].need() != @jobs[b].need() { return false }
+  (early, late) = (min(@duties[a].time, @duties[b].time), max(@duties[a].time, @duties[b].time))
+  early == late or not (@duties[a].is_picky() or @order_matters(early, late))
+}
+
+// Tests whether it matters to a job or a hand-back which of the two times a set is driven at.
+fn Search.order_matters(self, early: Int, late: Int) -> Bool {
+  @dues.any(due => early < due.time < late)
+    or @duties.any(duty => early < duty.time < late and duty.is_picky())
+}
+
 fn Search.sets_are_alike(self, a: Size, b: Size) -> Bool {
   @loads[a] == @loads[b]
     and @sets[a].lap_limit == @sets[b].lap_limit
-    and Condition.on_arrival(@sets[a]) == Condition.on_arrival(@sets[b])
+    and @sets[a].laps_done == @sets[b].laps_done
+    and @sets[a].wear == @sets[b].wear
 }
 
 fn Search.close(edit self, job: Size, set: Size) {
@@ -317,10 +275,10 @@ fn Room.offer(edit self, size: Int) {
 // packing without trying each arrangement of it.
 fn Search.has_room(self) -> Bool {
   var laps = List<Room>(), wear = List<Room>()
-  for at, set in @sets {
-    end = @committed(at)
-    laps.push(Room { left: set.lap_limit - end.laps })
-    wear.push(Room { left: (worn_out - end.wear).units })
+  for set in 0..@sets.size {
+    least = @least_left(set)
+    laps.push(Room { left: least.laps_left })
+    wear.push(Room { left: worn_out.units - least.wear })
   }
 
   @could_hold(laps, @runs_by_laps) and @could_hold(wear, @runs_by_wear)
@@ -354,9 +312,8 @@ fn Search.has_sets_for_rivals(edit self) -> Bool {
 
   left.sort_by(job => @jobs[job].need().max_start_wear.units)
   if not @rivals_have_sets(left, 0, 0) { return false }
-  for earlier, due in @due_times {
-    if @due_times.get(earlier + 1) == due { continue }
-    if not @rivals_have_sets(left, due, earlier + 1) { return false }
+  for due in copy @dues {
+    if not @rivals_have_sets(left, due.time, due.owed) { return false }
   }
 
   true
@@ -364,11 +321,11 @@ fn Search.has_sets_for_rivals(edit self) -> Bool {
 
 // Gathers some of the jobs from `time` on, of which no two could share a set. Each of these rivals
 // needs a set of its own, besides the sets that are owed by then.
-fn Search.rivals_have_sets(edit self, pickiest_first: [Size], time: Size, owed: Size) -> Bool {
+fn Search.rivals_have_sets(edit self, pickiest_first: [Size], time: Int, owed: Size) -> Bool {
   var rivals = List<Size>()
   var is_of_use = @loads.map(load => owed > 0 and is_free_by(load, time))
   for job in pickiest_first {
-    if time_of(@jobs[job]) < time { continue }
+    if @duties[job].time < time { continue }
     if rivals.any(rival => @could_share(job, rival)) { continue }
     rivals.push(job)
     for set, is_open in @is_open[job] {
@@ -384,7 +341,7 @@ fn Search.rivals_have_sets(edit self, pickiest_first: [Size], time: Size, owed: 
 fn Search.could_share(edit self, job: Size, other: Size) -> Bool {
   for set in 0..@sets.size {
     if not @is_open[job][set] or not @is_open[other][set] { continue }
-    slot = @add_to_load(other, set)
+    slot = duties.add(edit @loads[set], @duties[other])
     fits = @fits(job, set)
     _ = @loads[set].remove(slot)
     if fits { return true }

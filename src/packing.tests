@@ -54,18 +54,24 @@ test "runs that need a set each aren't tried on the named sets in every order" {
   expect not packs(8, scrubs_and_pushes(7), due_times: [8, 8], dead_ends: 0)
 }
 
+fn are_alike(a: Job, b: Job, others: [Job] = [], due_times: [Size] = []) -> Bool {
+  sets = new_sets(1)
+  jobs = [a, b] + others
+  Search.new(sets, jobs, due_times).jobs_are_alike(0, 1)
+}
+
 test "equal runs are alike, unless a picky run or a hand-back comes between them" {
   first = Job.run(0, need(5))
   last = Job.run(2, need(5))
-  expect are_alike(first, last, [first, :run(1, need(3)), last], [3])
-  expect not are_alike(first, last, [first, :run(1, need(3, 0)), last], [])
-  expect not are_alike(first, last, [first, last], [2])
-  expect not are_alike(:run(0, need(5, 0)), :run(1, need(5, 0)), [], [])
+  expect are_alike(first, last, [:run(1, need(3))], due_times: [3])
+  expect not are_alike(first, last, [:run(1, need(3, 0))])
+  expect not are_alike(first, last, due_times: [2])
+  expect not are_alike(:run(0, need(5, 0)), :run(1, need(5, 0)))
 }
 
 test "equal stints are alike only within one plan" {
   (plan, other_plan) = (Size(each(0..3)), Size(each(0..3)))
   first = Job.stint(plan, 0, need(5))
-  expect are_alike(first, :stint(other_plan, 1, need(5)), [], []) == (plan == other_plan)
-  expect not are_alike(first, :stint(other_plan, 1, need(6)), [], [])
+  expect are_alike(first, :stint(other_plan, 1, need(5))) == (plan == other_plan)
+  expect not are_alike(first, :stint(other_plan, 1, need(6)))
 }
