@@ -69,7 +69,7 @@ pub fn jobs_of(load: [Duty], jobs: [Job]) -> Load {
 pub fn Duty.is_picky(self) -> Bool { @max_start_wear + @wear < worn_out.units }
 
 // Tests whether two duties need different sets, however little they wear them.
-fn clash(a: Duty, b: Duty) -> Bool {
+pub fn clash(a: Duty, b: Duty) -> Bool {
   (a.kind is :hand_back and a.time <= b.time)
     or (b.kind is :hand_back and b.time <= a.time)
     or (a.kind is :stint(_) and a.kind == b.kind)

@@ -8,6 +8,7 @@
 import ./budget { Budget }
 import ./duties { Duty, Tread }
 import ./jobs { Job, Load }
+import ./rivals
 import ./weekend { Need, TireSet, worn_out }
 
 // Returns each set's load, or none if the jobs can't all be done. There's a due time for each set
@@ -19,12 +20,7 @@ pub fn pack(sets: [TireSet], jobs: [Job], due_times: [Size], edit budget: Budget
   var search = Search.new(sets, hardest_first, due_times)
   for set in 0..sets.size { search.close_misfits(set) }
   search.close_owed_sets()
-
-  // Rivals aren't counted unless a set is named, since that's slow with hundreds of runs on a set.
-  if jobs.any(job => job.need().set is not none) {
-    if not search.place_named_runs() or not search.has_sets_for_rivals() { return none }
-  }
-
+  if not search.start_from_named_sets() { return none }
   if not search.place_the_rest(edit budget) { return none }
   search.loads.map(load => duties.jobs_of(load, hardest_first))
 }
@@ -84,16 +80,49 @@ fn Search.new(sets: [TireSet], jobs: [Job], due_times: [Size]) -> Search {
   }
 }
 
-// These have one set each, so they take no search. Once they're placed, no named set has a load
-// like another's, and so none is taken to be like another.
-fn Search.place_named_runs(edit self) -> Bool {
+// Places the runs that name their sets, which takes no search. Returns false if they don't fit, or
+// plainly leave too few sets for the rest.
+//
+// No named set then has a load like another's, so none is taken to be like another, and the search
+// would try rivals on them in every order. That's why rivals are counted here. Where no set is
+// named they aren't, since gathering them is slow with hundreds of runs on a set.
+fn Search.start_from_named_sets(edit self) -> Bool {
+  if @duties.all(duty => duty.set is none) { return true }
   for job in 0..@jobs.size {
     if @duties[job].set is none { continue }
     set = @is_open[job].find(true) else return false
     _ = @place(job, set)
   }
 
-  true
+  from_the_start = Due { time: 0, owed: 0 }
+  ([from_the_start] + @dues).all(due => @rivals_may_have_sets(due))
+}
+
+// Counts one group of rivals among the jobs that are left from that time on, the pickiest first.
+fn Search.rivals_may_have_sets(edit self, due: Due) -> Bool {
+  var left = List<Size>()
+  for job, duty in @duties {
+    if not @is_placed[job] and duty.time >= due.time { left.push(job) }
+  }
+
+  left.sort_by(job => @jobs[job].need().max_start_wear.units)
+  pickiest = left.first() else return true
+  group = rivals.gather(pickiest, left, (job, other) => @could_share(job, other))
+  may_go_back = @loads.map(load => due.owed > 0 and is_free_by(load, due.time))
+  rivals.may_have_sets(group, @is_open, due.owed, may_go_back)
+}
+
+fn Search.could_share(edit self, job: Size, other: Size) -> Bool {
+  if duties.clash(@duties[job], @duties[other]) { return false }
+  for set in 0..@sets.size {
+    if not @is_open[job][set] or not @is_open[other][set] { continue }
+    slot = duties.add(edit @loads[set], @duties[other])
+    fits = @fits(job, set)
+    _ = @loads[set].remove(slot)
+    if fits { return true }
+  }
+
+  false
 }
 
 // Returns the job's position in the set's load.
@@ -272,7 +301,8 @@ fn Room.offer(edit self, size: Int) {
 }
 
 // Returns false if the runs that are left are plainly too many or too long. That rules out a tight
-// packing without trying each arrangement of it.
+// packing without trying each arrangement of it. Filling has another `has_room`, since the sets
+// that it has left are all empty, where these are partly loaded.
 fn Search.has_room(self) -> Bool {
   var laps = List<Room>(), wear = List<Room>()
   for set in 0..@sets.size {
@@ -300,52 +330,4 @@ fn Search.could_hold(self, take rooms: List<Room>, runs: [SizedRun]) -> Bool {
   }
 
   true
-}
-
-// Returns false if the jobs that are left plainly need more sets than the hand-backs leave them.
-// Named sets are never alike, so the search would have to try those jobs on them in every order.
-fn Search.has_sets_for_rivals(edit self) -> Bool {
-  var left = List<Size>()
-  for job, is_placed in @is_placed {
-    if not is_placed { left.push(job) }
-  }
-
-  left.sort_by(job => @jobs[job].need().max_start_wear.units)
-  if not @rivals_have_sets(left, 0, 0) { return false }
-  for due in copy @dues {
-    if not @rivals_have_sets(left, due.time, due.owed) { return false }
-  }
-
-  true
-}
-
-// Gathers some of the jobs from `time` on, of which no two could share a set. Each of these rivals
-// needs a set of its own, besides the sets that are owed by then.
-fn Search.rivals_have_sets(edit self, pickiest_first: [Size], time: Int, owed: Size) -> Bool {
-  var rivals = List<Size>()
-  var is_of_use = @loads.map(load => owed > 0 and is_free_by(load, time))
-  for job in pickiest_first {
-    if @duties[job].time < time { continue }
-    if rivals.any(rival => @could_share(job, rival)) { continue }
-    rivals.push(job)
-    for set, is_open in @is_open[job] {
-      if is_open { is_of_use[set] = true }
-    }
-
-    if is_of_use.count(each => each) < rivals.size + owed { return false }
-  }
-
-  true
-}
-
-fn Search.could_share(edit self, job: Size, other: Size) -> Bool {
-  for set in 0..@sets.size {
-    if not @is_open[job][set] or not @is_open[other][set] { continue }
-    slot = duties.add(edit @loads[set], @duties[other])
-    fits = @fits(job, set)
-    _ = @loads[set].remove(slot)
-    if fits { return true }
-  }
-
-  false
 }

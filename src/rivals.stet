@@ -1,23 +1,54 @@
-// Tests whether duties that each need a set of their own can all have one. That takes only a
-// matching, where a search would try them on the sets in every order.
+// Rivals are duties of which no two could share a set, so each needs one of its own. If they can't
+// all have one, this finds that out at once, where a search would try them on the sets in every
+// order.
+//
+// There are two tests, for speed. Filling asks at every step, so it keeps its groups, and mends a
+// matching for each. Packing asks only before it starts, so it makes a quick count, which can miss
+// a shortage that a matching would find.
 
-// Duties of which no two could share a set, and the sets that they were last matched with.
+// Grows a group of rivals from one duty, taking the others in order.
+pub fn gather(first: Size, candidates: [Size], could_share: fn(Size, Size) -> Bool) -> List<Size> {
+  var group: List<Size> = [first]
+  for other in candidates {
+    if other != first and not group.any(rival => could_share(other, rival)) { group.push(other) }
+  }
+
+  group
+}
+
+// Returns false if the first few of the group, and the sets that are `owed`, outnumber the sets of
+// use to them. `suits` is by duty and then by set, and `may_go_back` is by set.
+pub fn may_have_sets(
+  group: [Size],
+  suits: [List<Bool>],
+  owed: Size,
+  take may_go_back: List<Bool>,
+) -> Bool {
+  var is_of_use = may_go_back
+  for earlier, duty in group {
+    for set, is_suitable in suits[duty] {
+      if is_suitable { is_of_use[set] = true }
+    }
+
+    if is_of_use.count(each => each) < earlier + 1 + owed { return false }
+  }
+
+  true
+}
+
+// A group of rivals, and the sets that they were last matched with.
 pub type Rivals {
   duties: List<Size>,
   matches: List<Size?>,  // For each of those duties, its set.
   holders: List<Size?>,  // For each set, its duty's position among them.
 }
 
-// Grows a group from each duty, taking the others in order. `could_share` is by both duties.
+// Grows a group from each duty. `could_share` is by both duties.
 pub fn groups(could_share: [List<Bool>], set_count: Size) -> List<Rivals> {
   var found = Set<List<Size>>()
-  for first in 0..could_share.size {
-    var duties: List<Size> = [first]
-    for other, shares in could_share {
-      if other != first and not duties.any(duty => shares[duty]) { duties.push(other) }
-    }
-
-    _ = found.add(duties.sorted())
+  all: List<Size> = List.filled_by(could_share.size, duty => duty)
+  for first in all {
+    _ = found.add(gather(first, all, (a, b) => could_share[a][b]).sorted())
   }
 
   found.map(duties => Rivals {

@@ -11,6 +11,14 @@ test "each duty is in a group, beside none that it could share with" {
   expect groups(could_share, 1).map(rivals => rivals.duties) == [[0, 2, 3], [1, 3]]
 }
 
+test "a count refuses rivals that outnumber their sets, with or without those that are owed" {
+  suits: List<List<Bool>> = [[true, false, false], [true, false, false], [true, true, false]]
+  expect may_have_sets([0, 2], suits, 0, [false, false, false])
+  expect not may_have_sets([0, 1, 2], suits, 0, [false, false, false])
+  expect may_have_sets([0, 2], suits, 1, [false, false, true])
+  expect not may_have_sets([0, 2], suits, 1, [false, true, false])
+}
+
 // Tries every set for every duty.
 fn have_sets_plainly(suits: [List<Bool>], first_sets: [Size?], taken: [Size]) -> Bool {
   if suits.is_empty() { return true }
