@@ -52,9 +52,10 @@ pub const default_max_dead_ends = 100_000
 // Fails with `Invalid` for a mistake in the request, and with `Impossible` if the hand-backs, the
 // protected plans and the required runs can't all be met.
 //
-// The search asks a few questions for each run and stint, and gives up on one after
-// `max_dead_ends`. If that was about something that can't be dropped, this fails with `Undecided`.
-// Otherwise the report's `is_exhaustive` is false.
+// The planner asks a few questions for each run and stint. It has two ways to search, each of which
+// may meet `max_dead_ends` on every question, so a question can cost twice that before it's given
+// up. If that one was about something that can't be dropped, this fails with `Undecided`. Otherwise
+// the report's `is_exhaustive` is false.
 pub fn allocate(entered: Request, max_dead_ends: Size = default_max_dead_ends) -> Report
     fails Invalid | Impossible | Undecided {
   claim (fails Invalid) == not entered.is_valid()

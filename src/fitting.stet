@@ -6,11 +6,10 @@
 part mixing
 
 import ./allocation { Drive }
-import ./budget { Budget, GaveUp }
-import ./filling
+import ./budget { GaveUp }
 import ./hand_backs { Spare }
 import ./jobs { Job, Load }
-import ./packing
+import ./searching { Budgets }
 import ./weekend { Need, TireSet, Weekend }
 
 // One of a run's choices, and what it needs. That's a fresher set than was entered, once the run
@@ -59,7 +58,7 @@ type Stock {
 
 pub type Fitter {
   weekend: Weekend,
-  max_dead_ends: Size,  // For each question.
+  max_dead_ends: Size,  // What each of a question's two budgets starts with.
   stocks: List<Stock>,
   end_times: List<Size>,  // For each session.
   pub readonly has_given_up: Bool = false,
@@ -75,36 +74,13 @@ pub fn Fitter.new(take weekend: Weekend, max_dead_ends: Size) -> Fitter {
 }
 
 // The state of the search for one answer. The jobs, by compound, are those of the mix that's being
-// tried. Filling has a budget of its own, so that what it wastes doesn't make the rest give up.
-type Question { jobs: List<List<Job>> = [], budget: Budget, filling_budget: Budget }
-
-// Most packings take fewer dead ends than this.
-const few_dead_ends = 100
-
-// Packing job by job is best for many runs, and filling set by set for sets that differ and for
-// long plans. Neither can tell in advance, so they take turns.
-fn Question.pack(edit self, sets: [TireSet], compound: Size, due_times: [Size]) -> List<Load>? {
-  jobs = @jobs[compound]
-
-  // Backing out of one dead end may cost one for each job.
-  first_try: Size = max(few_dead_ends, jobs.size)
-  if @budget.dead_ends <= first_try { return packing.pack(sets, jobs, due_times, edit @budget) }
-
-  var trial = Budget { dead_ends: first_try }
-  loads = packing.pack(sets, jobs, due_times, edit trial) catch GaveUp(_) {
-    filling.pack(sets, jobs, due_times, edit @filling_budget) catch GaveUp(_) {
-      // This starts again, so the first try isn't charged.
-      return packing.pack(sets, jobs, due_times, edit @budget)
-    }
-  }
-
-  @budget.dead_ends -= first_try - trial.dead_ends
-  loads
-}
+// tried.
+type Question { jobs: List<List<Job>> = [], budgets: Budgets }
 
 // `earlier` has the choices of a fit for similar demands, which are tried first.
 pub fn Fitter.fit(edit self, demands: Demands, earlier: [Drive?] = []) -> Answer {
-  found = @search(demands, earlier) catch GaveUp(_) {
+  var question = Question { budgets: Budgets.new(@max_dead_ends) }
+  found = @find_mix(edit question, demands, earlier) catch GaveUp(_) {
     @has_given_up = true
     return :gave_up
   }
@@ -142,7 +118,7 @@ fn Fitter.share_out(edit self, edit question: Question) -> List<Share>? {
   while untried.pop() is some(offers) {
     shares = @shares_within(question, offers) else continue
     compound = @first_overdrawn(edit question, shares) else return shares
-    question.budget.spend()
+    question.budgets.main.spend()
 
     too_much = @loosen(edit question, compound, shares[compound])
     for offer in offers_short_of(too_much, offers[compound]) {
@@ -218,7 +194,7 @@ fn Fitter.pack(edit self, edit question: Question, compound: Size, share: Share)
   edit stock = @stocks[compound]
   edit packings = stock.packings.get_or_insert(question.jobs[compound], Map())
   if packings.get(due_times) is some(known) { return known }
-  loads = question.pack(stock.sets, compound, due_times)
+  loads = searching.pack(stock.sets, question.jobs[compound], due_times, edit question.budgets)
   packings[due_times] = loads
   loads
 }

@@ -12,10 +12,12 @@ type OpenRun {
   failures: Int = 0,  // How often none of its wishes has led anywhere.
 }
 
-fn Fitter.search(edit self, demands: Demands, earlier: [Drive?]) -> Fit? {
-  budget = Budget { dead_ends: @max_dead_ends }
-  var question = Question { budget, filling_budget: budget }
-
+fn Fitter.find_mix(
+  edit self,
+  edit question: Question,
+  demands: Demands,
+  earlier: [Drive?],
+) -> Fit? {
   // One more demand seldom spoils the mix that fitted before it.
   var mix: Mix = demands.runs.map(wishes => wishes.first())
   for run, drive in earlier {
@@ -57,7 +59,7 @@ fn Fitter.complete_mix(
   for wish in copy open[at].wishes {
     mix[run] = wish
     if @complete_mix(edit question, demands, edit mix, edit open) is some(whole) { return whole }
-    question.budget.spend()
+    question.budgets.main.spend()
   }
 
   mix[run] = none

@@ -4,7 +4,7 @@
 // The search only leaves enough sets free for the hand-backs, and doesn't choose them. Any free set
 // will do, so choosing would repeat each dead end for every choice.
 //
-// It places one job at a time. Where that's slow, fitting.stet turns to filling.stet.
+// It places one job at a time. Where that's slow, searching.stet turns to filling.stet.
 import ./budget { Budget }
 import ./duties { Duty, Tread }
 import ./jobs { Job, Load }
