@@ -7,7 +7,7 @@ part mixing
 
 import ./allocation { Drive }
 import ./budget { GaveUp }
-import ./hand_backs { Spare }
+import ./hand_backs { Candidate }
 import ./jobs { Job, Load }
 import ./searching { Budgets }
 import ./weekend { Need, TireSet, Weekend }
@@ -131,23 +131,31 @@ fn Fitter.share_out(edit self, edit question: Question) -> List<Share>? {
   none
 }
 
+// One entry of a compound's offer. The shortfall is how many more jobs than sets the compound has,
+// once it has given up the entries before this one.
+type Offered { candidate: Candidate, shortfall: Int }
+
 // Meets the hand-backs from the offers, if they're enough.
 fn Fitter.shares_within(self, question: Question, offers: [Offer]) -> List<Share>? {
-  var spares = List<Spare>()
+  var offered = List<Offered>()
   for compound, offer in offers {
-    for id, last_session in offer { spares.push(Spare { id, compound, last_session }) }
+    for earlier, free_after in offer {
+      shortfall = question.jobs[compound].size - (offer.size - earlier)
+      offered.push(Offered { candidate: Candidate { compound, free_after }, shortfall })
+    }
   }
 
   // A compound is likelier to spare a set, the more it would have left for its jobs.
-  spares.sort_by(
-    spare => question.jobs[spare.compound].size - (offers[spare.compound].size - spare.id)
-  )
+  offered.sort_by(entry => entry.shortfall)
+  candidates = offered.map(entry => entry.candidate)
 
   var shares = List.filled(offers.size, Share())
-  for at, taken in hand_backs.fill(@weekend, spares) {
+  for at, taken in hand_backs.fill(@weekend, candidates) {
     due = @weekend.hand_backs[at]
     if taken.size < due.count { return none }
-    for spare in taken { shares[spare.compound].push(due.after_session) }
+    for position in taken {
+      shares[candidates[position].compound].push(due.after_session)
+    }
   }
 
   shares

@@ -8,8 +8,7 @@ import /tires
 test "the most worn sets go back, the worst first" {
   runs = [soft_run("a", 1, 3), soft_run("b", 1, 9), soft_run("c", 1, 6)]
   entered = sample_request("S1 S2 S3 S4", [session("FP1", runs, 1), session("FP2", [], 1)])
-  expect pick(Weekend.of(entered), Fit { drives: first_choices([0, 1, 2]), stint_sets: [] })
-    == [none, 0, 1, none]
+  expect pick(Weekend.of(entered), first_choices([0, 1, 2]), []) == [none, 0, 1, none]
 }
 
 test "a worn set is kept while a later run or a race plan needs it" {
@@ -21,14 +20,13 @@ test "a worn set is kept while a later run or a race plan needs it" {
     ],
     [race_plan("A", [stint("soft", 5)])],
   )
-  expect pick(Weekend.of(entered), Fit { drives: first_choices([0, 1, 0]), stint_sets: [[1]] })
-    == [none, none, 0]
+  expect pick(Weekend.of(entered), first_choices([0, 1, 0]), [[1]]) == [none, none, 0]
 }
 
 test "a set moves to a later hand-back that takes only its compound" {
   soft_only = Session { name: "FP2", hand_backs: [HandBack { count: 1, compounds: ["soft"] }] }
   entered = sample_request("S1 H1", [session("FP1", [soft_run("a", 1, 9)], 1), soft_only])
-  expect pick(Weekend.of(entered), Fit { drives: first_choices([0]), stint_sets: [] }) == [1, 0]
+  expect pick(Weekend.of(entered), first_choices([0]), []) == [1, 0]
 }
 
 // B has done 6 laps of 20, which leaves it more worn than A ever is here.

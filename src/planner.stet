@@ -85,7 +85,7 @@ pub fn allocate(weekend: Weekend, max_dead_ends: Size) -> Outcome {
   assignment = Assignment {
     drives: planner.fit.drives,
     stint_sets: planner.fit.stint_sets,
-    handed_back_at: hand_backs.pick(weekend, planner.fit),
+    handed_back_at: hand_backs.pick(weekend, planner.fit.drives, planner.fit.stint_sets),
   }
 
   allocation = Allocation.of(weekend, assignment) else panic("the search's answer breaks a rule")
