@@ -1,7 +1,7 @@
 // A request that has been checked, with its defaults filled in and its runs in one timeline.
 import ./request {
-  Ask, Laps, LapsDone, Name, Percent, Rank, Request, SetCount, Wear, are_distinct, is_listed,
-  position_of,
+  Ask, Laps, LapsDone, Name, Percent, Rank, Request, SetCount, Wear, WearRate, are_distinct,
+  is_listed, position_of,
 }
 
 pub const worn_out: Percent = 100
@@ -143,19 +143,19 @@ fn set_of(compounds: [request.Compound], set: request.TireSet, id: Size) -> Tire
   TireSet { id, name: set.name, compound, lap_limit, laps_done: set.laps_done, wear }
 }
 
-fn need_of(compounds: [request.Compound], stint: request.Stint) -> Need {
-  claim succeeds == is_listed(compounds, stint.compound)
-  claim if succeeds {
-    result.is_as_entered(compounds, stint.ask(compounds)) and result.set is none
-  }
+// What a choice or a stint says about laps and wear, as it was entered.
+type Terms { laps: Laps, new: Bool, max_start_wear: Wear, wear_per_lap: WearRate? }
 
-  compound = find_compound(compounds, stint.compound)
-  rate = stint.wear_per_lap else compounds[compound].wear_per_lap
+fn need_of(compounds: [request.Compound], compound: Size, set: Size?, terms: Terms) -> Need {
+  require compound < compounds.size
+
+  rate = terms.wear_per_lap else compounds[compound].wear_per_lap
   Need {
     compound,
-    max_start_wear: if stint.new { 0 } else { stint.max_start_wear },
-    laps: stint.laps,
-    wear: rate * stint.laps,
+    set,
+    max_start_wear: if terms.new { 0 } else { terms.max_start_wear },
+    laps: terms.laps,
+    wear: rate * terms.laps,
   }
 }
 
@@ -180,39 +180,45 @@ fn run_of(
   claim succeeds == run.is_valid(compounds, sets)
   claim if succeeds { result.is_as_entered(compounds, sets, run, session) }
 
-  stint = request.Stint {
-    compound: run.compound,
-    laps: run.laps,
-    new: run.new,
-    max_start_wear: run.max_start_wear,
-    wear_per_lap: run.wear_per_lap,
-  }
-
-  var first = need_of(compounds, stint)
-  first.set = find_set(sets, run.set, run.compound, session_name, run.name)
-
-  var choices: List<Choice> = [Choice { rank: run.rank, need: first }]
-  for at, fallback in run.fallbacks {
-    invariant choices.size == at + 1
+  var choices = List<Choice>(), rank = run.rank
+  for at in 0..=run.fallbacks.size {
+    invariant choices.size == at
+    invariant rank == run.rank_of(max(at - 1, 0))
     invariant every done, choice in choices { choice.is_as_entered(compounds, sets, run, done) }
 
-    rank = fallback.rank else choices[at].rank
-    if rank < choices[at].rank { fail Invalid.rank_improves(session_name, run.name, at + 1) }
-    var need = need_of(compounds, stint_of(fallback))
-    need.set = find_set(sets, fallback.set, fallback.compound, session_name, run.name)
-    choices.push(Choice { rank, need })
+    // The choices that are done had no mistake.
+    invariant at == 0 or request.may_name(sets, run.set, run.compound)
+    invariant every done in 0..at - 1 {
+      request.may_name(sets, run.fallbacks[done].set, run.fallbacks[done].compound)
+    }
+
+    entered = entered_choice(run, at)
+    if entered.rank is some(own) {
+      if own < rank { fail Invalid.rank_improves(session_name, run.name, at) }
+      rank = own
+    }
+
+    compound = find_compound(compounds, entered.compound)
+    set = find_set(sets, entered.set, entered.compound, session_name, run.name)
+    choices.push(Choice { rank, need: need_of(compounds, compound, set, entered.terms) })
   }
 
   Run { name: run.name, session, is_required: run.required, choices }
 }
 
-fn stint_of(fallback: request.Fallback) -> request.Stint {
-  request.Stint {
-    compound: fallback.compound,
-    laps: fallback.laps,
-    new: fallback.new,
-    max_start_wear: fallback.max_start_wear,
-    wear_per_lap: fallback.wear_per_lap,
+// The request has a run's first choice among the run's own fields, and the rest as its fallbacks.
+type EnteredChoice { rank: Rank?, compound: Name, set: Name?, terms: Terms }
+
+fn entered_choice(run: request.Run, at: Size) -> EnteredChoice {
+  require at <= run.fallbacks.size
+
+  if at == 0 {
+    request.Run { rank, compound, set, laps, new, max_start_wear, wear_per_lap, .. } = run
+    EnteredChoice { rank, compound, set, terms: Terms { laps, new, max_start_wear, wear_per_lap } }
+  } else {
+    request.Fallback { rank, compound, set, laps, new, max_start_wear, wear_per_lap } =
+      run.fallbacks[at - 1]
+    EnteredChoice { rank, compound, set, terms: Terms { laps, new, max_start_wear, wear_per_lap } }
   }
 }
 
@@ -235,8 +241,19 @@ fn plan_of(compounds: [request.Compound], plan: request.RacePlan) -> RacePlan {
   claim if succeeds { result.is_as_entered(compounds, plan) }
 
   if plan.stints.is_empty() { fail Invalid.no_stints(plan.name) }
-  stints = plan.stints.map(stint => need_of(compounds, stint))
+  stints = plan.stints.map(stint => stint_of(compounds, stint))
   RacePlan { name: plan.name, is_protected: plan.protected, stints }
+}
+
+fn stint_of(compounds: [request.Compound], stint: request.Stint) -> Need {
+  claim succeeds == is_listed(compounds, stint.compound)
+  claim if succeeds {
+    result.is_as_entered(compounds, stint.ask(compounds)) and result.set is none
+  }
+
+  request.Stint { compound, laps, new, max_start_wear, wear_per_lap } = stint
+  terms = Terms { laps, new, max_start_wear, wear_per_lap }
+  need_of(compounds, find_compound(compounds, compound), none, terms)
 }
 
 // The rest of this file says, for the prover, that a weekend has all that was entered, in the same

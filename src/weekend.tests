@@ -141,6 +141,15 @@ test "a named set has to be of the choice's own compound, and not just of its ru
   ) fails Invalid.set_of_other_compound("FP1", "push", "S1")
 }
 
+test "a choice's rank is checked first, then its compound, and then its set" {
+  expect with_fallbacks(
+    `{"compound": "wet", "laps": 2, "set": "S9", "rank": 1}`
+  ) fails Invalid.rank_improves("FP1", "push", 1)
+  expect with_fallbacks(
+    `{"compound": "wet", "laps": 2, "set": "S9"}`
+  ) fails Invalid.unknown_compound("wet")
+}
+
 // Every text in a request is a name, so this covers any that's added to the sample later.
 test "a name of any kind is refused, with its place, if it begins or ends with a space" {
   (before, after) = each((" ", ""), ("", " "), ("  ", "  "))
