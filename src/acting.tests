@@ -244,3 +244,8 @@ fn Acting.stint(self, set: Str, wanted: Stint) -> report.Stint {
   driven = drive(@entered, tire, wanted) else panic("{set} doesn't suit its stint")
   report.Stint { set, start: tire.condition(), end: driven.condition() }
 }
+
+// Lists each outing's set and run, and the wear that it starts with.
+pub fn outing_starts(shown: Report) -> List<(Text, Text, Percent)> {
+  shown.sets.flat_map(set => set.outings.map(outing => (set.name, outing.run, outing.start.wear)))
+}

@@ -26,6 +26,10 @@ pub fn sample_request(
   }
 }
 
+const grand_prix_json: [u8] = embed "../examples/grand_prix.json"
+
+pub fn grand_prix() -> Request { Request.from_json(grand_prix_json) }
+
 // A weekend that has one session, and no hand-backs or plans.
 pub fn practice(sets: Str, take runs: List<Run>) -> Request {
   sample_request(sets, [session("FP1", runs)])
