@@ -18,7 +18,7 @@ fn fit_everything(entered: Request, max_dead_ends: Size = 1000) -> Answer {
   answer
 }
 
-test "sets are named by their place in the weekend, not in their compound" {
+test "a fit gives each set by its place in the weekend, not in their compound" {
   entered = sample_request(
     "H1 S1",
     [session("FP1", [soft_run("run", 1, 5)])],

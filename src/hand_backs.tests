@@ -120,7 +120,10 @@ fn check_most_worn(entered: Request) -> Bool {
   totals.min() != totals.max()
 }
 
-test "no other choice among the free sets hands back more wear" (shape: SmallShape, seed: u64) {
+test "no choice among the free sets hands back more wear than the one that is picked" (
+  shape: SmallShape,
+  seed: u64,
+) {
   entered = random_request(shape, seed)
   _ = check_most_worn(entered)
   _ = check_most_worn(with_fallbacks(entered, shape, (0, 2), 0.1, seed))

@@ -290,7 +290,7 @@ test "a weekend of a real size gets the best allocation, and true reasons" {
   expect 25 <= is_possible.count(each => each) <= 75
 }
 
-test "so does a light weekend with eight hand-backs" {
+test "a light weekend with eight hand-backs gets the best allocation, and true reasons" {
   set_time_limit(120s)
   is_possible = List.filled_by(100, seed => check_answer(light_request(3, 8, u64(seed))))
   expect 25 <= is_possible.count(each => each) <= 75
@@ -298,7 +298,7 @@ test "so does a light weekend with eight hand-backs" {
 
 // Short fallbacks let many more runs share a compound, and the judge tries every way to pack them.
 // So this keeps to five runs a session.
-test "so does a weekend of a real size with two fallbacks on every run" {
+test "a weekend with two fallbacks on every run gets the best allocation, and true reasons" {
   set_time_limit(120s)
   is_possible = List.filled_by(60, seed => {
     var entered = random_request(:real, u64(seed))
@@ -309,7 +309,7 @@ test "so does a weekend of a real size with two fallbacks on every run" {
   expect 30 <= is_possible.count(each => each) <= 54
 }
 
-test "so does one whose choices name sets, with or without fallbacks" {
+test "a weekend whose choices name sets gets the best allocation, and true reasons" {
   set_time_limit(120s)
   most_fallbacks = each(0, 2)
   is_possible = List.filled_by(60, seed => {

@@ -61,6 +61,8 @@ fn failed(exit_code: u8, message: Str) -> CommandResult {
   CommandResult { exit_code, stderr: "tire-sets: {message}\n" }
 }
 
+// Input and exit codes.
+
 test "the small example is read from a file or from standard input" with scenarios {
   with_tool(() => {
     expected = CommandResult { stdout: small_report.utf8_lossy() }
@@ -112,6 +114,56 @@ test "damaged input doesn't crash or hang the library" (position: u16, new_byte:
     () => printing.format(tires.allocate(Request.from_json(input))) catch _ { "refused" },
   )
 }
+
+// Names.
+
+fn run_with_sets(names: [Str]) -> CommandResult { run_weekend(names.map(name => set_json(name))) }
+
+test "a stray space doesn't make a second set, but any other difference does" with scenarios {
+  with_tool(() => {
+    expect run_with_sets(["S2", "S2 "])
+      == failed(2, `"sets[1].name": can't begin or end with a space`)
+    expect run_with_sets([" S2"]) == failed(2, `"sets[0].name": can't begin or end with a space`)
+    expect run_with_sets([" "])
+      == failed(2, `"sets[0].name": must be one line of printable text, and not blank`)
+    expect run_with_sets(["S2", "s2", "S 2"]).stdout.count("spare") == 3
+  })
+}
+
+test "a name may end with a no-break space, but not with a tab" with scenarios {
+  with_tool(() => {
+    expect rows(run_with_sets(["S2", "S2\u{a0}"]), "Sets") == [
+      "S2 | soft | race | spare | 0 of 20 | 0%",
+      "S2\u{a0} | soft | race | spare | 0 of 20 | 0%",
+    ]
+    expect run_with_sets([`S2\t`])
+      == failed(2, `"sets[0].name": must be one line of printable text, and not blank`)
+  })
+}
+
+test "two sessions may each have a run of one name, but one session can't have two" with scenarios {
+  (sets, a) = ([set_json("S1")], run_json("A", 1))
+  with_tool(() => {
+    expect rows(run_weekend(sets, [session_json("FP1", [a]), session_json("FP2", [a])]), "Sets")
+      == [
+        "S1 | soft | FP1 | A | 0 -> 3 of 20 | 0% -> 12%",
+        "FP2 | A | 3 -> 6 of 20 | 12% -> 24%",
+        "race | spare | 6 of 20 | 24%",
+      ]
+    expect run_weekend(sets, [session_json("FP1", [a, a])])
+      == failed(2, `more than one run of FP1 is named "A"`)
+  })
+}
+
+test "two race plans can't have one name" with scenarios {
+  plan = plan_json("A", true, `{"compound": "soft", "laps": 3}`)
+  with_tool(() => {
+    expect run_weekend([set_json("S1")], plans: [plan, plan])
+      == failed(2, `more than one race plan is named "A"`)
+  })
+}
+
+// Fallbacks.
 
 // Runs a weekend with one soft set, and one run of rank 2 that has these further fields.
 fn run_one_with(fields: Str) -> CommandResult {
@@ -202,6 +254,22 @@ test "a run whose every choice is refused is dropped once" with scenarios {
   with_tool(() => { expect run_qualifying("11.999") == CommandResult { stdout } })
 }
 
+test "a set with the least wear isn't new, even if max_start_wear would allow it" with scenarios {
+  fallback = `{"compound": "soft", "laps": 3, "max_start_wear": 50}`
+  run = run_json("A", 1, `, "new": true, "max_start_wear": 50, "fallbacks": [` + fallback + "]")
+  with_tool(() => {
+    ran = run_weekend([set_json("S1", `, "wear": 0.001`)], [session_json("FP1", [run])])
+    expect rows(ran, "Fallbacks") == [
+      "FP1 | A | first | 1 | no set could do it, even with nothing else to run",
+      "FP1 | A | fallback 1 | 1 | driven on S1",
+    ]
+    expect rows(ran, "Sets")[0]
+      == "S1 | soft | FP1 | A (fallback 1) | 0 -> 3 of 20 | 0.001% -> 12.001%"
+  })
+}
+
+// Named sets.
+
 // Runs a weekend that has a soft set S1 and a hard set H1, one soft run, and a plan of one stint.
 // Each argument holds further fields.
 fn run_naming(of_run: Str = "", of_fallback: Str = "", of_stint: Str = "") -> CommandResult {
@@ -290,65 +358,7 @@ test "a run may fall back on the set that couldn't do its first choice" with sce
   })
 }
 
-fn run_with_sets(names: [Str]) -> CommandResult { run_weekend(names.map(name => set_json(name))) }
-
-test "a stray space doesn't make a second set, but any other difference does" with scenarios {
-  with_tool(() => {
-    expect run_with_sets(["S2", "S2 "])
-      == failed(2, `"sets[1].name": can't begin or end with a space`)
-    expect run_with_sets([" S2"]) == failed(2, `"sets[0].name": can't begin or end with a space`)
-    expect run_with_sets([" "])
-      == failed(2, `"sets[0].name": must be one line of printable text, and not blank`)
-    expect run_with_sets(["S2", "s2", "S 2"]).stdout.count("spare") == 3
-  })
-}
-
-test "a name may end with a no-break space, but not with a tab" with scenarios {
-  with_tool(() => {
-    expect rows(run_with_sets(["S2", "S2\u{a0}"]), "Sets") == [
-      "S2 | soft | race | spare | 0 of 20 | 0%",
-      "S2\u{a0} | soft | race | spare | 0 of 20 | 0%",
-    ]
-    expect run_with_sets([`S2\t`])
-      == failed(2, `"sets[0].name": must be one line of printable text, and not blank`)
-  })
-}
-
-test "two sessions may each have a run of one name, but one session can't have two" with scenarios {
-  (sets, a) = ([set_json("S1")], run_json("A", 1))
-  with_tool(() => {
-    expect rows(run_weekend(sets, [session_json("FP1", [a]), session_json("FP2", [a])]), "Sets")
-      == [
-        "S1 | soft | FP1 | A | 0 -> 3 of 20 | 0% -> 12%",
-        "FP2 | A | 3 -> 6 of 20 | 12% -> 24%",
-        "race | spare | 6 of 20 | 24%",
-      ]
-    expect run_weekend(sets, [session_json("FP1", [a, a])])
-      == failed(2, `more than one run of FP1 is named "A"`)
-  })
-}
-
-test "two race plans can't have one name" with scenarios {
-  plan = plan_json("A", true, `{"compound": "soft", "laps": 3}`)
-  with_tool(() => {
-    expect run_weekend([set_json("S1")], plans: [plan, plan])
-      == failed(2, `more than one race plan is named "A"`)
-  })
-}
-
-test "a set with the least wear isn't new, even if max_start_wear would allow it" with scenarios {
-  fallback = `{"compound": "soft", "laps": 3, "max_start_wear": 50}`
-  run = run_json("A", 1, `, "new": true, "max_start_wear": 50, "fallbacks": [` + fallback + "]")
-  with_tool(() => {
-    ran = run_weekend([set_json("S1", `, "wear": 0.001`)], [session_json("FP1", [run])])
-    expect rows(ran, "Fallbacks") == [
-      "FP1 | A | first | 1 | no set could do it, even with nothing else to run",
-      "FP1 | A | fallback 1 | 1 | driven on S1",
-    ]
-    expect rows(ran, "Sets")[0]
-      == "S1 | soft | FP1 | A (fallback 1) | 0 -> 3 of 20 | 0.001% -> 12.001%"
-  })
-}
+// Hand-backs.
 
 // Runs a weekend whose only session has no runs, and this hand-back.
 fn run_owing(hand_back: Str, sets: [Text], plans: [Text] = []) -> CommandResult {

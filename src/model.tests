@@ -304,7 +304,7 @@ fn request_with_fallbacks(shape: SmallShape, seed: u64) -> Request {
   with_fallbacks(entered, shape, (0, 2), 0.3, seed)
 }
 
-test "so does one with fallbacks" (shape: SmallShape, seed: u64) {
+test "a small weekend with fallbacks agrees with the model" (shape: SmallShape, seed: u64) {
   set_time_limit(120s)
   _ = compare_with_model(request_with_fallbacks(shape, seed))
 }
@@ -320,7 +320,7 @@ fn request_with_named_sets(shape: SmallShape, seed: u64) -> Request {
   with_named_sets(entered, 0.4, seed)
 }
 
-test "so does one that names sets" (shape: SmallShape, seed: u64) {
+test "a small weekend that names sets agrees with the model" (shape: SmallShape, seed: u64) {
   set_time_limit(120s)
   _ = compare_with_model(request_with_named_sets(shape, seed))
 }

@@ -27,6 +27,13 @@ fn sample_with(before: Str, after: Str) -> Weekend {
   Weekend.of(Request.from_json(sample.replace(before, after)))
 }
 
+// The run that gets them has rank 2, and asks for a new set and its own wear rate.
+fn with_fallbacks(fallbacks: Str) -> Weekend {
+  sample_with(`"new": true`, `"new": true, "max_start_wear": 5, "fallbacks": [` + fallbacks + "]")
+}
+
+// What a request means.
+
 test "defaults come from the compound, and what's given overrides them" {
   expect Weekend.of(Request.from_json(sample)) == Weekend {
     compounds: ["soft", "hard"],
@@ -67,45 +74,6 @@ test "defaults come from the compound, and what's given overrides them" {
   }
 }
 
-test "a request that contradicts itself is refused" {
-  expect sample_with("H1", "S1") fails Invalid.repeated_name("set", "S1")
-  expect sample_with("FP2", "FP1") fails Invalid.repeated_name("session", "FP1")
-  expect sample_with("hard", "soft") fails Invalid.repeated_name("compound", "soft")
-  expect sample_with(`["hard"]`, `["wet"]`) fails Invalid.unknown_compound("wet")
-  expect sample_with(`"laps_done": 3`, `"laps_done": 21`) fails Invalid.already_over_limit("S1")
-  expect sample_with(`"wear_per_lap": 4`, `"wear_per_lap": 34`) fails Invalid.already_over_limit(
-    "S1"
-  )
-  expect sample_with(`"wear": 9`, `"wear": 0`) fails Invalid.laps_without_wear("H1")
-  expect sample_with(`{"compound": "hard", "laps": 10}`, "") fails Invalid.no_stints("A")
-}
-
-test "a value out of range, or a misspelled field, is refused with its place" {
-  expect sample_with(`"laps": 5`, `"laps": 0`) fails json.Error {
-    path: "sessions[1].runs[0].laps",
-    ..,
-  }
-
-  expect sample_with("1.5", "0") fails json.Error { path: "compounds[1].wear_per_lap", .. }
-  expect sample_with("1.5", "1.5001") fails json.Error { path: "compounds[1].wear_per_lap", .. }
-  expect sample_with("S1", `S\n1`) fails json.Error { path: "sets[0].name", .. }
-  expect sample_with("max_start_wear", "max_wear") fails json.Error { .. }
-  expect sample_with(`"protected": true,`, "") fails json.Error { .. }
-}
-
-test "each mistake has its own words" {
-  expect "{Invalid.unknown_compound("wet")}" == `no compound is named "wet"`
-  expect "{Invalid.already_over_limit("S1")}"
-    == `set "S1" is already past its lap limit or 100% wear`
-  expect "{Invalid.laps_without_wear("S1")}" == `set "S1" has done laps, so its wear can't be 0`
-  expect "{Invalid.no_stints("A")}" == `race plan "A" has no stints`
-}
-
-// The run that gets them has rank 2, and asks for a new set and its own wear rate.
-fn with_fallbacks(fallbacks: Str) -> Weekend {
-  sample_with(`"new": true`, `"new": true, "max_start_wear": 5, "fallbacks": [` + fallbacks + "]")
-}
-
 test "a fallback inherits only its rank, and that from the choice before it" {
   fallbacks = """
     \{"compound": "soft", "laps": 2},
@@ -135,6 +103,21 @@ test "each choice has the set that it names, and a fallback doesn't inherit one"
   expect choices.map(choice => choice.need.set) == [0, none, 1]
 }
 
+// Mistakes in a request.
+
+test "a request that contradicts itself is refused" {
+  expect sample_with("H1", "S1") fails Invalid.repeated_name("set", "S1")
+  expect sample_with("FP2", "FP1") fails Invalid.repeated_name("session", "FP1")
+  expect sample_with("hard", "soft") fails Invalid.repeated_name("compound", "soft")
+  expect sample_with(`["hard"]`, `["wet"]`) fails Invalid.unknown_compound("wet")
+  expect sample_with(`"laps_done": 3`, `"laps_done": 21`) fails Invalid.already_over_limit("S1")
+  expect sample_with(`"wear_per_lap": 4`, `"wear_per_lap": 34`) fails Invalid.already_over_limit(
+    "S1"
+  )
+  expect sample_with(`"wear": 9`, `"wear": 0`) fails Invalid.laps_without_wear("H1")
+  expect sample_with(`{"compound": "hard", "laps": 10}`, "") fails Invalid.no_stints("A")
+}
+
 test "a named set has to be of the choice's own compound, and not just of its run's" {
   expect with_fallbacks(
     `{"compound": "hard", "laps": 2, "set": "S1"}`
@@ -148,6 +131,27 @@ test "a choice's rank is checked first, then its compound, and then its set" {
   expect with_fallbacks(
     `{"compound": "wet", "laps": 2, "set": "S9"}`
   ) fails Invalid.unknown_compound("wet")
+}
+
+test "each mistake has its own words" {
+  expect "{Invalid.unknown_compound("wet")}" == `no compound is named "wet"`
+  expect "{Invalid.already_over_limit("S1")}"
+    == `set "S1" is already past its lap limit or 100% wear`
+  expect "{Invalid.laps_without_wear("S1")}" == `set "S1" has done laps, so its wear can't be 0`
+  expect "{Invalid.no_stints("A")}" == `race plan "A" has no stints`
+}
+
+test "a value out of range, or a misspelled field, is refused with its place" {
+  expect sample_with(`"laps": 5`, `"laps": 0`) fails json.Error {
+    path: "sessions[1].runs[0].laps",
+    ..,
+  }
+
+  expect sample_with("1.5", "0") fails json.Error { path: "compounds[1].wear_per_lap", .. }
+  expect sample_with("1.5", "1.5001") fails json.Error { path: "compounds[1].wear_per_lap", .. }
+  expect sample_with("S1", `S\n1`) fails json.Error { path: "sets[0].name", .. }
+  expect sample_with("max_start_wear", "max_wear") fails json.Error { .. }
+  expect sample_with(`"protected": true,`, "") fails json.Error { .. }
 }
 
 // Every text in a request is a name, so this covers any that's added to the sample later.
