@@ -39,8 +39,6 @@ There are none.
   finds that run no other choice.
 - The second search is only tried when `--max-dead-ends` is above 100, and it gives up twice as soon
   for each run past 20 on a compound.
-- If a named set couldn't do its choice even as it arrived, the reason names that set, whether or
-  not another could have done it.
 - A refused choice's reason names the first protected plan that, together with those listed before
   it, is in its way. If it wouldn't fit even with no plans, the reason is the hand-backs, and failing
   that, the runs that outrank it.

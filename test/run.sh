@@ -7,6 +7,11 @@ project=$(dirname "$0")/..
 diff "$project/test/small.out" out
 python3 "$project/test/act_out.py" "$project/examples/small.json" out
 
+# The README shows that request, and that report.
+shown() { sed -n "/^\`\`\`$1\$/,/^\`\`\`\$/p" "$project/README.md" | grep -v '^```'; }
+shown json | diff - "$project/examples/small.json"
+shown text | diff - out
+
 "$PROGRAM" < "$project/examples/grand_prix.json" > out
 python3 "$project/test/act_out.py" "$project/examples/grand_prix.json" out
 test "$(grep -c 'handed back' out)" = 6
