@@ -4,7 +4,8 @@
 //
 // There are two tests, for speed. Filling asks at every step, so it keeps its groups, and mends a
 // matching for each. Packing asks only before it starts, so it makes a quick count, which can miss
-// a shortage that a matching would find.
+// a shortage that a matching would find. Giving packing the matching would change where it gives
+// up, and so the answers at a low limit.
 
 // Grows a group of rivals from one duty, taking the others in order.
 pub fn gather(first: Size, candidates: [Size], could_share: fn(Size, Size) -> Bool) -> List<Size> {
